@@ -1,13 +1,21 @@
-// Producers add accounts.
+// Producers add accounts, and hand out their tokens.
 import json { Json }
-import server/db { Tx }
-import server/http { Created }
+import sql { Row }
+import server/auth
+import server/db { Page, Tx }
+import server/http { Created, Staff }
 import server/row
 import server/verbs { Verbs }
 import ./access { Producer, Role }
-import ./wire { Added, Name }
+import ./wire { Added, Name, Paging }
 
-pub fn add_routes(edit router: http.Router<Text>) { router.change("POST /accounts", add_account) }
+pub fn add_routes(edit router: http.Router<Text>) {
+  router.change("POST /accounts", add_account)
+  router.read("GET /accounts", list_accounts)
+
+  // A token is never stored, so a retry can't be sent the same one. It gets a new one.
+  router.change("POST /accounts/:id/token", replace_token, key: :ignored)
+}
 
 data NewAccount is Json { name: Name, role: Role }
 
@@ -19,4 +27,17 @@ fn add_account(producer: Producer, edit tx: Tx, new: NewAccount) -> Created<Adde
       )
     )
   )
+}
+
+data Account is Json, Row { id: Int, name: Text, role: Role }
+
+fn list_accounts(staff: Staff<Text>, paging: Paging) -> Page<Account> {
+  db.page<Account>(access.accounts(staff), "id", paging.page())
+}
+
+// The account's last token stops working.
+fn replace_token(producer: Producer, edit tx: Tx, id: Int) -> http.Response {
+  token = auth.new_token()
+  tx.must_change("update {producer.accounts()} set token_hash = {token.hash} where id = {id}")
+  http.json_with_token(201, "token", token)
 }

@@ -1,4 +1,5 @@
 // Helpers for the scenes, which run the real server beside an empty database.
+import json
 import keys { FakeKeys }
 import server/db { Schema }
 import server/scenarios { TestClient, as_user }
@@ -20,3 +21,12 @@ fn with_token(name: Str, token: Str) -> TestClient {
 }
 
 pub fn producer() -> TestClient { with_token("producer", admin_token) }
+
+pub data Person { id: Int, client: TestClient }
+
+pub fn add_person(name: Str, role: Str = "speaker") -> Person {
+  body = json.object().put("name", name).put("role", role).finish()
+  id = producer().post("/accounts", body).int_at("id")
+  token = producer().post("/accounts/{id}/token", "").text_at("token")
+  Person { id, client: with_token(name, token) }
+}
