@@ -1,0 +1,104 @@
+// Stretches of time on a tape, and what's left of one when others are taken out of it.
+import json { Json }
+import sql { Row }
+
+pub const day_ms = 86_400_000
+
+// A place on a tape, in milliseconds from its start. A tape lasts a day at most.
+pub type Ms = Int where 0 <= it <= day_ms
+
+// It includes the millisecond at start_ms, and not the one at end_ms.
+pub data Span { start_ms: Ms, end_ms: Ms } where start_ms < end_ms
+pub Span is Json
+pub Span is Row
+
+pub fn Span.length_ms(self) -> Ms { @end_ms - @start_ms }
+
+pub fn Span.overlaps(self, other: Span) -> Bool {
+  // Two spans overlap if they share a millisecond, so those that only touch don't.
+  claim result == any ms: Int { @has(ms) and other.has(ms) }
+
+  spec first = max(@start_ms, other.start_ms)
+  prove if first < min(@end_ms, other.end_ms) { @has(first) and other.has(first) }
+
+  @start_ms < other.end_ms and other.start_ms < @end_ms
+}
+
+pub fn Span.contains(self, other: Span) -> Bool {
+  @start_ms <= other.start_ms and other.end_ms <= @end_ms
+}
+
+pub spec fn Span.has(self, ms: Int) -> Bool { @start_ms <= ms < @end_ms }
+
+pub spec fn Span.is_inside(self, outer: Span) -> Bool {
+  outer.start_ms <= @start_ms and @end_ms <= outer.end_ms
+}
+
+pub spec fn Span.avoids(self, holes: [Span]) -> Bool {
+  every hole in holes { hole.end_ms <= @start_ms or @end_ms <= hole.start_ms }
+}
+
+// Each comes before the next, with something left out between them.
+pub spec fn are_in_order(spans: [Span]) -> Bool {
+  every i in 1..spans.size { spans[i - 1].end_ms < spans[i].start_ms }
+}
+
+// Returns the parts of this span that no hole covers. The holes may overlap, and be in any order.
+pub fn Span.without(self, holes: [Span]) -> List<Span> {
+  claim every part in result { part.is_inside(self) and part.avoids(holes) }
+  claim are_in_order(result)
+
+  // Nothing else is lost, and nothing is divided where there's no hole.
+  claim every clear: Span {
+    if clear.is_inside(self) and clear.avoids(holes) {
+      any part in result { clear.is_inside(part) }
+    }
+  }
+
+  var inside = holes.filter(hole => hole.overlaps(self))
+  inside.sort_by_int(hole => hole.start_ms)
+
+  var parts = List<Span>(), from = @start_ms
+  for at, hole in inside {
+    invariant @start_ms <= from
+    invariant every i in 0..at { inside[i].end_ms <= from }
+    invariant every part in parts {
+      part.is_inside(self) and part.avoids(inside) and part.end_ms < from
+    }
+
+    invariant are_in_order(parts)
+    invariant every clear: Span {
+      if clear.is_inside(self) and clear.avoids(inside) and clear.start_ms < from {
+        any part in parts { clear.is_inside(part) }
+      }
+    }
+
+    if from < hole.start_ms { parts.push(Span { start_ms: from, end_ms: hole.start_ms }) }
+    from = max(from, hole.end_ms)
+  }
+
+  if from < @end_ms { parts.push(Span { start_ms: from, end_ms: @end_ms }) }
+  parts
+}
+
+// A fragment that's shorter than this is too short to use.
+pub const shortest_piece_ms = 1000
+
+// Returns what can still be played of a clip, once these passages of its tape are withdrawn.
+pub fn surviving_pieces(clip: Span, withdrawn: [Span]) -> List<Span> {
+  claim every piece in result { piece.is_inside(clip) and piece.avoids(withdrawn) }
+  claim every piece in result { piece.end_ms - piece.start_ms >= 1000 }
+  claim are_in_order(result)
+  claim keeps_what_is_usable(result, clip, withdrawn)
+
+  clip.without(withdrawn).filter(part => part.length_ms() >= shortest_piece_ms)
+}
+
+// Any stretch of the clip that lasts a second, and that nobody withdrew, is whole in some piece.
+pub spec fn keeps_what_is_usable(pieces: [Span], clip: Span, withdrawn: [Span]) -> Bool {
+  every clear: Span {
+    if clear.is_inside(clip) and clear.avoids(withdrawn) and clear.end_ms - clear.start_ms >= 1000 {
+      any piece in pieces { clear.is_inside(piece) }
+    }
+  }
+}
