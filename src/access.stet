@@ -5,7 +5,7 @@ import json { Json }
 import keys
 import sql { Row }
 import server/auth
-import server/http { Staff }
+import server/http { SignedIn, Staff }
 import server/tables
 import server/verbs
 
@@ -66,3 +66,25 @@ pub fn accounts(staff: Staff<Text>) -> sql.Rows<Accounts> {
 pub fn Producer.accounts(self) -> sql.Writable<Accounts, sql.Everyone> {
   Accounts.whole().for_staff(@staff)
 }
+
+// ## Tapes and transcripts
+
+pub type Tapes {}
+Tapes is tables.Unowned { name = "tape" }
+
+pub fn tapes(staff: Staff<Text>) -> sql.Rows<Tapes> { Tapes.whole().for_staff(staff).read_only() }
+
+pub fn Producer.tapes(self) -> sql.Writable<Tapes, sql.Everyone> { Tapes.whole().for_staff(@staff) }
+
+pub type Lines {}
+
+Lines is tables.OfMember {
+  name = "line"
+  member_column = "speaker_id"
+}
+
+pub fn lines(staff: Staff<Text>) -> sql.Rows<Lines> { Lines.whole().for_staff(staff).read_only() }
+
+pub fn Producer.lines(self) -> sql.Writable<Lines, sql.Everyone> { Lines.whole().for_staff(@staff) }
+
+pub fn own_lines(speaker: SignedIn<Text>) -> sql.Rows<Lines> { Lines.readable(speaker.owner()) }

@@ -22,5 +22,24 @@ pub Migrations is db.Schema {
         insert into account (name, role) values ('admin', 'producer')
         """,
     ),
+    db.step(
+      "create_tape_and_line",
+      """
+        create table tape (
+          id bigserial primary key,
+          title text not null,
+          length_ms bigint not null check (length_ms > 0));
+        create table line (
+          id bigserial primary key,
+          tape_id bigint not null references tape,
+          speaker_id bigint not null references account,
+          start_ms bigint not null,
+          end_ms bigint not null,
+          words text,
+          check (0 <= start_ms and start_ms < end_ms));
+        create index line_by_tape on line (tape_id, start_ms, id);
+        create index line_by_speaker on line (speaker_id, tape_id, start_ms, id)
+        """,
+    ),
   ]
 }

@@ -11,9 +11,13 @@ import server/http
 import ./access { Role }
 import ./accounts
 import ./database
+import ./tapes
+import ./transcripts
 
 fn add_routes(edit router: http.Router<Text>) {
   accounts.add_routes(edit router)
+  tapes.add_routes(edit router)
+  transcripts.add_routes(edit router)
   router.health("/healthz", () => true)
 }
 

@@ -1,8 +1,8 @@
 // Helpers for the scenes, which run the real server beside an empty database.
-import json
+import json { Json }
 import keys { FakeKeys }
 import server/db { Schema }
-import server/scenarios { TestClient, as_user }
+import server/scenarios { Reply, TestClient, as_user }
 import server/test_db
 import ./database
 import ./main
@@ -29,4 +29,36 @@ pub fn add_person(name: Str, role: Str = "speaker") -> Person {
   id = producer().post("/accounts", body).int_at("id")
   token = producer().post("/accounts/{id}/token", "").text_at("token")
   Person { id, client: with_token(name, token) }
+}
+
+// Adds a tape of one minute.
+pub fn add_tape() -> Int {
+  producer().post("/tapes", `{"title":"At the mill","length_ms":60000}`).int_at("id")
+}
+
+// Unlike the server's Span, it can hold times that the server has to refuse.
+pub data Times { start_ms: Int, end_ms: Int }
+pub Times is Json
+
+pub data Said { speaker_id: Int, span: Times, words: Text }
+Said is Json
+
+pub fn said(speaker: Person, start_ms: Int, end_ms: Int, words: Str) -> Said {
+  Said { speaker_id: speaker.id, span: Times { start_ms, end_ms }, words }
+}
+
+pub fn log_lines(tape: Int, lines: List<Said>) -> Reply {
+  producer().post("/tapes/{tape}/lines", json.object().put("lines", lines).finish())
+}
+
+pub fn log_line(tape: Int, speaker: Person, start_ms: Int, end_ms: Int, words: Str) {
+  expect log_lines(tape, [said(speaker, start_ms, end_ms, words)]).status() == 201
+}
+
+// Returns the words of each line in a list, with "-" for those that are erased.
+pub fn words_at(client: TestClient, path: Str) -> List<Text> {
+  var words = List<Text>()
+  page = json.parse(client.get(path).body)
+  for line in page.at("items").items() { words.push(line.at("words").opt_text() else "-") }
+  words
 }

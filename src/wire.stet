@@ -2,12 +2,17 @@
 import json { Json }
 import sql { Row }
 import server/owned
+import ./spans
 
 // Reads a list's `after` and `limit` from the query string.
 pub type Paging = owned.Wanted<100>
 
 // A person's name, or a title.
 pub type Name = Text where 1 <= it.char_count() <= 200
+
+pub type Words = Text where 1 <= it.char_count() <= 5000
+
+pub type LengthMs = Int where 1 <= it <= spans.day_ms
 
 // Writes reply with numbers alone, so no words are stored along with an idempotency key.
 pub data Added { id: Int }

@@ -1,0 +1,67 @@
+// The timed lines of a tape. A line is the only place where a speaker's words are stored.
+import error
+import json { Json }
+import sql { Row }
+import server/db { Page, Tx }
+import server/http { Created, SignedIn, Staff }
+import server/row
+import server/verbs { Verbs }
+import ./access { Producer }
+import ./spans { Span }
+import ./tapes
+import ./wire { Paging, Words }
+
+pub fn add_routes(edit router: http.Router<Text>) {
+  // A hash of the request would let someone confirm a guess at words that have been erased, so
+  // this route keeps none with its idempotency keys.
+  router.with(http.Options { max_body: 2_000_000, sensitive: true }, group => {
+    group.change("POST /tapes/:id/lines", log_lines)
+  })
+
+  router.query("GET /tapes/:id/lines", list_lines)
+  router.change("DELETE /lines/:id", delete_line)
+  router.read("GET /my/lines", list_own_lines)
+}
+
+const max_lines_on_tape = 20_000
+
+data NewLine is Json, Row { speaker_id: Int, span: Span, words: Words }
+type Batch = List<NewLine> where 1 <= it.size <= 1000
+data NewLines is Json { lines: Batch }
+data LineOnTape is Row { tape_id: Int, line: NewLine }
+data Logged is Json { lines_on_tape: Int }
+
+fn log_lines(producer: Producer, edit tx: Tx, id: Int, new: NewLines) -> Created<Logged> {
+  tape = tapes.find(edit tx, producer.staff, id)
+  for line in new.lines { tape.check_holds(line.span) }
+
+  speakers = Set.of(new.lines.map(line => line.speaker_id)).keys()
+  known = tx.all<Int>("select id from {producer.accounts()} where id = any({speakers})")
+  error.check(known.size == speakers.size, "A speaker has no account.", code: "unknown_speaker")
+
+  logged = row.required(tx.one<Int>("select count(*) from {producer.lines()} where tape_id = {id}"))
+  if logged > max_lines_on_tape - new.lines.size {
+    fail error.conflict("A tape has 20,000 lines at most.", code: "too_many_lines")
+  }
+
+  added = tx.insert_all(producer.lines(), new.lines.map(line => LineOnTape { tape_id: id, line }))
+  Created(Logged { lines_on_tape: logged + added })
+}
+
+// Its words are none once they've been erased.
+data Line is Row { id: Int, tape_id: Int, speaker_id: Int, span: Span, words: Text? }
+Line is Json { writes_null = true }
+
+fn list_lines(staff: Staff<Text>, edit tx: Tx, id: Int, paging: Paging) -> Page<Line> {
+  tape = tapes.find(edit tx, staff, id)
+  tx.page<Line>(access.lines(staff).where("tape_id = {tape.id}"), "start_ms, id", paging.page())
+}
+
+// This is how a line with the wrong words, time or speaker is corrected.
+fn delete_line(producer: Producer, edit tx: Tx, id: Int) {
+  tx.must_change("delete from {producer.lines()} where id = {id}")
+}
+
+fn list_own_lines(speaker: SignedIn<Text>, paging: Paging) -> Page<Line> {
+  db.page<Line>(access.own_lines(speaker), "tape_id, start_ms, id", paging.page())
+}
