@@ -38,6 +38,10 @@ pub spec fn Span.avoids(self, holes: [Span]) -> Bool {
   every hole in holes { hole.end_ms <= @start_ms or @end_ms <= hole.start_ms }
 }
 
+pub spec fn covers(spans: [Span], ms: Int) -> Bool {
+  any span in spans { span.has(ms) }
+}
+
 // Each comes before the next, with something left out between them.
 pub spec fn are_in_order(spans: [Span]) -> Bool {
   every i in 1..spans.size { spans[i - 1].end_ms < spans[i].start_ms }
@@ -55,6 +59,10 @@ pub fn Span.without(self, holes: [Span]) -> List<Span> {
     }
   }
 
+  claim every ms: Int {
+    if @has(ms) { covers(result, ms) or covers(holes, ms) }
+  }
+
   var inside = holes.filter(hole => hole.overlaps(self))
   inside.sort_by_int(hole => hole.start_ms)
 
@@ -67,6 +75,10 @@ pub fn Span.without(self, holes: [Span]) -> List<Span> {
     }
 
     invariant are_in_order(parts)
+    invariant every ms: Int {
+      if @start_ms <= ms < from { covers(parts, ms) or covers(inside, ms) }
+    }
+
     invariant every clear: Span {
       if clear.is_inside(self) and clear.avoids(inside) and clear.start_ms < from {
         any part in parts { clear.is_inside(part) }
