@@ -5,9 +5,13 @@ import json { Json }
 import keys
 import sql { Row }
 import server/auth
+import server/db { Tx }
 import server/http { SignedIn, Staff }
+import server/row
 import server/tables
 import server/verbs
+import ./ownership { Turn }
+import ./spans { Span }
 
 // ## Callers
 // A handler's first parameter is a SignedIn for someone's own words, a Staff to read the
@@ -50,6 +54,10 @@ pub fn sign_in(request: http.SignInRequest, admin_token: keys.Key) -> auth.SignI
   })
 }
 
+pub fn account_id(caller: SignedIn<Text>) -> Int {
+  caller.id.to_int() else panic("sign_in only gives out the ids of accounts")
+}
+
 // ## Accounts
 
 pub type Accounts {}
@@ -88,3 +96,46 @@ pub fn lines(staff: Staff<Text>) -> sql.Rows<Lines> { Lines.whole().for_staff(st
 pub fn Producer.lines(self) -> sql.Writable<Lines, sql.Everyone> { Lines.whole().for_staff(@staff) }
 
 pub fn own_lines(speaker: SignedIn<Text>) -> sql.Rows<Lines> { Lines.readable(speaker.owner()) }
+
+// A line has no timing for each word, so one that's partly withdrawn loses them all.
+pub fn erase_own_words(speaker: SignedIn<Text>, tape_id: Int, passage: Span) -> sql.Statement {
+  """
+    update {Lines.writable(speaker.owner())} set words = null
+    where tape_id = {tape_id} and start_ms < {passage.end_ms} and {passage.start_ms} < end_ms
+      and words is not null
+    """
+}
+
+// This reads everyone's lines, but only who speaks and when.
+pub fn turns_during(edit tx: Tx, tape_id: Int, passage: Span) -> List<Turn> {
+  turns: sql.Rows<Turn> = Lines.whole().any_owner_read(
+    "tape_id = {tape_id} and start_ms < {passage.end_ms} and {passage.start_ms} < end_ms"
+  )
+  tx.all<Turn>("select * from {turns}")
+}
+
+// ## Withdrawals
+
+pub type Withdrawals {}
+
+Withdrawals is tables.OfMember {
+  name = "withdrawal"
+  member_column = "speaker_id"
+}
+
+pub fn withdrawals(staff: Staff<Text>) -> sql.Rows<Withdrawals> {
+  Withdrawals.whole().for_staff(staff).read_only()
+}
+
+pub fn own_withdrawals(speaker: SignedIn<Text>) -> sql.Writable<Withdrawals> {
+  Withdrawals.writable(speaker.owner())
+}
+
+data Numbered is Row { id: Int }
+
+// Withdrawals count up from 1 in the order that they're committed, which a sequence wouldn't
+// promise. So an id stands for a moment in history, and 0 for the time before any.
+pub fn last_withdrawal_id(edit tx: Tx) -> Int {
+  all: sql.Rows<Numbered> = Withdrawals.whole().any_owner_read("true")
+  row.required(tx.one<Int>("select coalesce(max(id), 0) from {all}"))
+}

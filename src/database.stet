@@ -1,5 +1,6 @@
 // The tables. Every statement in the program is checked against them.
 import server/db
+import server/db_rules
 import server/idempotency_sql
 
 pub type Migrations {}
@@ -40,6 +41,47 @@ pub Migrations is db.Schema {
         create index line_by_tape on line (tape_id, start_ms, id);
         create index line_by_speaker on line (speaker_id, tape_id, start_ms, id)
         """,
+    ),
+    db.step(
+      "create_withdrawal",
+      """
+        create table withdrawal (
+          id bigint primary key,
+          tape_id bigint not null references tape,
+          speaker_id bigint not null references account,
+          start_ms bigint not null,
+          end_ms bigint not null,
+          withdrawn_at timestamptz not null default now(),
+          check (0 <= start_ms and start_ms < end_ms));
+        create index withdrawal_by_tape on withdrawal (tape_id, speaker_id, start_ms);
+        create index withdrawal_by_speaker on withdrawal (speaker_id, id)
+        """,
+    ),
+    db_rules.on_update("withdrawal_never_changes", "withdrawal", "false"),
+    db_rules.on_delete("withdrawal_is_final", "withdrawal", "false"),
+
+    // Between them, these three keep a speaker's words out of the passages that they've withdrawn.
+    db_rules.on_update("line_is_only_erased", "line", "new.words is null"),
+    db_rules.on_insert(
+      "withdrawal_erases_its_words",
+      "withdrawal",
+      """
+        not exists (
+          select 1 from line
+          where tape_id = new.tape_id and speaker_id = new.speaker_id
+            and start_ms < new.end_ms and new.start_ms < end_ms and words is not null)
+        """,
+    ),
+    db_rules.on_insert(
+      "withdrawn_words_stay_out",
+      "line",
+      """
+        not exists (
+          select 1 from withdrawal
+          where tape_id = new.tape_id and speaker_id = new.speaker_id
+            and start_ms < new.end_ms and new.start_ms < end_ms)
+        """,
+      message: "A line is in a passage that its speaker has withdrawn.",
     ),
   ]
 }

@@ -13,11 +13,13 @@ import ./accounts
 import ./database
 import ./tapes
 import ./transcripts
+import ./withdrawals
 
 fn add_routes(edit router: http.Router<Text>) {
   accounts.add_routes(edit router)
   tapes.add_routes(edit router)
   transcripts.add_routes(edit router)
+  withdrawals.add_routes(edit router)
   router.health("/healthz", () => true)
 }
 

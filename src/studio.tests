@@ -62,3 +62,8 @@ pub fn words_at(client: TestClient, path: Str) -> List<Text> {
   for line in page.at("items").items() { words.push(line.at("words").opt_text() else "-") }
   words
 }
+
+pub fn Person.withdraw(self, tape: Int, start_ms: Int, end_ms: Int) -> Reply {
+  body = json.object().put("tape_id", tape).put("span", Times { start_ms, end_ms }).finish()
+  @client.post("/my/withdrawals", body)
+}

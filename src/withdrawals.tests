@@ -1,0 +1,137 @@
+import keys
+import tasks
+import server/db { Db }
+import server/scenarios { checkpoint }
+import server/test_db
+import ./studio {
+  add_person, add_tape, log_line, log_lines, producer, said, test_keys, with_server, words_at,
+}
+
+with scenarios
+with Keys, keys.KeyChecks = test_keys()
+
+fn stored_words() -> List<Text> {
+  test_db.rows("select words from line order by id").filter_map(columns => columns[0])
+}
+
+test "a withdrawal erases each of the speaker's lines that it touches, and nobody else's" {
+  with_server(() => {
+    (ann, bo, tape, other_tape) = (add_person("Ann"), add_person("Bo"), add_tape(), add_tape())
+    _ = log_lines(tape, [
+      said(ann, 0, 4000, "before"),
+      said(ann, 4000, 8000, "inside"),
+      said(bo, 5000, 6000, "crosstalk"),
+      said(ann, 9000, 12_000, "partly inside"),
+      said(ann, 12_000, 15_000, "after"),
+    ])
+    log_line(other_tape, ann, 4000, 8000, "elsewhere")
+
+    expect ann.withdraw(tape, 4000, 9001).int_at("id") == 1
+    expect words_at(ann.client, "/my/lines") == ["before", "-", "-", "after", "elsewhere"]
+    expect stored_words() == ["before", "crosstalk", "after", "elsewhere"]
+    expect producer().get("/withdrawals").json_at("items.0.span")
+      == `{"start_ms":4000,"end_ms":9001}`
+    expect ann.client.get("/my/withdrawals").int_at("items.size") == 1
+    expect bo.client.get("/my/withdrawals").int_at("items.size") == 0
+  })
+}
+
+test "nobody withdraws another's words, not even the producer" {
+  with_server(() => {
+    (ann, bo, tape) = (add_person("Ann"), add_person("Bo"), add_tape())
+    _ = log_lines(tape, [
+      said(ann, 0, 4000, "a"),
+      said(bo, 4000, 5000, "b"),
+      said(ann, 5000, 9000, "c"),
+    ])
+    expect bo.withdraw(tape, 0, 4000).status() == 403
+    expect ann.withdraw(tape, 0, 9000).status() == 403
+    expect ann.withdraw(99, 0, 4000).status() == 403
+    expect add_person("Pat", "producer").withdraw(tape, 0, 4000).status() == 403
+    expect stored_words() == ["a", "b", "c"]
+    expect producer().get("/withdrawals").int_at("items.size") == 0
+  })
+}
+
+test "withdrawn words can't be logged again, but what's left of their line can" {
+  with_server(() => {
+    (ann, tape) = (add_person("Ann"), add_tape())
+    since = checkpoint()
+    log_line(tape, ann, 0, 9000, "I took the money, and went home")
+    _ = ann.withdraw(tape, 0, 4000)
+    expect producer().delete("/lines/1").status() == 204
+    expect log_lines(tape, [said(ann, 3999, 9000, "I took the money")]).status() == 409
+    log_line(tape, ann, 4000, 9000, "and went home")
+    expect stored_words() == ["and went home"]
+    expect since.places_reached("I took the money") == [:peer("sql")]
+  })
+}
+
+test "the database refuses to undo a withdrawal" {
+  with_server(() => {
+    (ann, tape) = (add_person("Ann"), add_tape())
+    _ = log_lines(tape, [said(ann, 0, 4000, "gone"), said(ann, 4000, 9000, "kept")])
+    _ = ann.withdraw(tape, 0, 4000)
+    with db.Pool = db.new_pool(), Db = test_db.of_scene() {
+      expect db.transaction(tx => tx.execute("delete from withdrawal")) fails
+      expect db.transaction(tx => tx.execute("update withdrawal set end_ms = 1")) fails
+      expect db.transaction(tx => tx.execute("update line set words = 'back' where id = 1")) fails
+      expect db.transaction(tx => tx.execute("""
+        insert into withdrawal (id, tape_id, speaker_id, start_ms, end_ms)
+        values (2, {tape}, {ann.id}, 4000, 5000)
+        """)) fails
+      db.transaction(tx => tx.execute("update line set words = null"))
+    }
+  })
+}
+
+test "a retry withdraws once, whatever fails" {
+  with_server(() => {
+    (ann, tape) = (add_person("Ann"), add_tape())
+    log_line(tape, ann, 0, 9000, "a secret")
+    first = simulate(() => ann.withdraw(tape, 1000, 5000))
+    saved = ann.client.get("/my/withdrawals").int_at("items.size")
+    expect stored_words().size == 1 - saved
+    if first.end is :status(200) { expect saved == 1 }
+
+    expect ann.withdraw(tape, 1000, 5000).int_at("id") == 1
+    expect ann.withdraw(tape, 2000, 3000).int_at("id") == 1
+    expect stored_words().is_empty()
+  })
+}
+
+test "speakers withdraw at once, while the producer logs the same words again" {
+  with_server(() => {
+    (speakers, tape) = ([add_person("Ann"), add_person("Bo")], add_tape())
+    for speaker in speakers { log_line(tape, speaker, 0, 9000, "together") }
+    replies = simulate(only: [], () => tasks.map_index(4, i => {
+      speaker = speakers[i % 2]
+      if i < 2 {
+        speaker.withdraw(tape, 0, 9000)
+      } else {
+        log_lines(tape, [said(speaker, 0, 10, "again")])
+      }
+    }))
+
+    expect replies[..2].map(reply => reply.int_at("id")).sorted() == [1, 2]
+    expect replies[2..].all(reply => reply.status() is 201 | 409)
+    expect stored_words().is_empty()
+  })
+}
+
+test "a speaker who has used up their quota can still withdraw a whole line" {
+  with_server(() => {
+    (ann, tape) = (add_person("Ann"), add_tape())
+    with db.Pool = db.new_pool(), Db = test_db.of_scene() {
+      db.transaction(tx => tx.execute("""
+        insert into withdrawal (id, tape_id, speaker_id, start_ms, end_ms)
+        select n, {tape}, {ann.id}, n, n + 1 from generate_series(1, 999) n
+        """))
+    }
+
+    log_line(tape, ann, 5000, 9000, "one more")
+    expect ann.withdraw(tape, 5000, 6000).int_at("id") == 1000
+    expect ann.withdraw(tape, 6000, 7000).status() == 409
+    expect ann.withdraw(tape, 5000, 9000).int_at("id") == 1001
+  })
+}
