@@ -139,3 +139,12 @@ pub fn last_withdrawal_id(edit tx: Tx) -> Int {
   all: sql.Rows<Numbered> = Withdrawals.whole().any_owner_read("true")
   row.required(tx.one<Int>("select coalesce(max(id), 0) from {all}"))
 }
+
+// ## Clips
+
+pub type Clips {}
+Clips is tables.Unowned { name = "clip" }
+
+pub fn clips(staff: Staff<Text>) -> sql.Rows<Clips> { Clips.whole().for_staff(staff).read_only() }
+
+pub fn Producer.clips(self) -> sql.Writable<Clips, sql.Everyone> { Clips.whole().for_staff(@staff) }

@@ -83,5 +83,17 @@ pub Migrations is db.Schema {
         """,
       message: "A line is in a passage that its speaker has withdrawn.",
     ),
+    db.step(
+      "create_clip",
+      """
+        create table clip (
+          id bigserial primary key,
+          tape_id bigint not null references tape,
+          start_ms bigint not null,
+          end_ms bigint not null,
+          check (0 <= start_ms and start_ms < end_ms));
+        create index clip_by_tape on clip (tape_id, id)
+        """,
+    ),
   ]
 }

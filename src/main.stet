@@ -10,6 +10,7 @@ import server/db { Db }
 import server/http
 import ./access { Role }
 import ./accounts
+import ./clips
 import ./database
 import ./tapes
 import ./transcripts
@@ -20,6 +21,7 @@ fn add_routes(edit router: http.Router<Text>) {
   tapes.add_routes(edit router)
   transcripts.add_routes(edit router)
   withdrawals.add_routes(edit router)
+  clips.add_routes(edit router)
   router.health("/healthz", () => true)
 }
 

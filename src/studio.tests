@@ -67,3 +67,8 @@ pub fn Person.withdraw(self, tape: Int, start_ms: Int, end_ms: Int) -> Reply {
   body = json.object().put("tape_id", tape).put("span", Times { start_ms, end_ms }).finish()
   @client.post("/my/withdrawals", body)
 }
+
+pub fn log_clip(tape: Int, start_ms: Int, end_ms: Int) -> Int {
+  body = json.object().put("span", Times { start_ms, end_ms }).finish()
+  producer().post("/tapes/{tape}/clips", body).int_at("id")
+}

@@ -7,6 +7,7 @@ import server/http { Created, SignedIn, Staff }
 import server/row
 import server/verbs { Verbs }
 import ./access { Producer }
+import ./clips
 import ./spans { Span }
 import ./tapes
 import ./wire { Paging, Words }
@@ -19,6 +20,7 @@ pub fn add_routes(edit router: http.Router<Text>) {
   })
 
   router.query("GET /tapes/:id/lines", list_lines)
+  router.query("GET /clips/:id/lines", list_clip_lines)
   router.change("DELETE /lines/:id", delete_line)
   router.read("GET /my/lines", list_own_lines)
 }
@@ -55,6 +57,14 @@ Line is Json { writes_null = true }
 fn list_lines(staff: Staff<Text>, edit tx: Tx, id: Int, paging: Paging) -> Page<Line> {
   tape = tapes.find(edit tx, staff, id)
   tx.page<Line>(access.lines(staff).where("tape_id = {tape.id}"), "start_ms, id", paging.page())
+}
+
+fn list_clip_lines(staff: Staff<Text>, edit tx: Tx, id: Int, paging: Paging) -> Page<Line> {
+  clip = clips.find(edit tx, staff, id)
+  lines = access.lines(staff).where(
+    "tape_id = {clip.tape_id} and start_ms < {clip.span.end_ms} and {clip.span.start_ms} < end_ms"
+  )
+  tx.page<Line>(lines, "start_ms, id", paging.page())
 }
 
 // This is how a line with the wrong words, time or speaker is corrected.

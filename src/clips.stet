@@ -1,0 +1,59 @@
+// A clip is a stretch of one tape. It has no label, since that would be likely to quote its words.
+import error
+import json { Json }
+import server/db { Page, Tx }
+import server/http { Created, Staff }
+import server/row
+import server/verbs { Verbs }
+import ./access { Producer }
+import ./cutting { Clip, CutClip }
+import ./spans { Span }
+import ./tapes
+import ./wire { Added, Paging }
+import ./withdrawals { Withdrawal }
+
+pub fn add_routes(edit router: http.Router<Text>) {
+  router.change("POST /tapes/:id/clips", add_clip)
+  router.query("GET /tapes/:id/clips", list_clips)
+  router.query("GET /clips/:id", show_clip)
+}
+
+pub fn find(edit tx: Tx, staff: Staff<Text>, id: Int) -> Clip {
+  error.found(tx.find<Clip>(access.clips(staff), id))
+}
+
+// Returns every withdrawal that overlaps one of these clips.
+pub fn withdrawals_from(edit tx: Tx, staff: Staff<Text>, clip_ids: [Int]) -> List<Withdrawal> {
+  tx.all<Withdrawal>("""
+    select * from {access.withdrawals(staff)}
+    where exists (
+      select 1 from {access.clips(staff)}
+      where clip.id = any({clip_ids}) and clip.tape_id = withdrawal.tape_id
+        and clip.start_ms < withdrawal.end_ms and withdrawal.start_ms < clip.end_ms)
+    """)
+}
+
+data NewClip is Json { span: Span }
+
+// It may cover a passage that's already withdrawn, and is then cut like any other.
+fn add_clip(producer: Producer, edit tx: Tx, id: Int, new: NewClip) -> Created<Added> {
+  tapes.find(edit tx, producer.staff, id).check_holds(new.span)
+  is_usable = new.span.length_ms() >= spans.shortest_piece_ms
+  error.check(is_usable, "A clip has to last at least a second.", code: "too_short")
+
+  Created(row.required(tx.execute_one<Added>("""
+    insert into {producer.clips()} (tape_id, start_ms, end_ms)
+    values ({id}, {new.span.start_ms}, {new.span.end_ms}) returning *
+    """)))
+}
+
+fn list_clips(staff: Staff<Text>, edit tx: Tx, id: Int, paging: Paging) -> Page<CutClip> {
+  tape = tapes.find(edit tx, staff, id)
+  page = tx.page<Clip>(access.clips(staff).where("tape_id = {tape.id}"), "id", paging.page())
+  withdrawn = withdrawals_from(edit tx, staff, page.items.map(clip => clip.id))
+  Page { items: page.items.map(clip => clip.cut(withdrawn)), next: page.next }
+}
+
+fn show_clip(staff: Staff<Text>, edit tx: Tx, id: Int) -> CutClip {
+  find(edit tx, staff, id).cut(withdrawals_from(edit tx, staff, [id]))
+}
