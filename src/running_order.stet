@@ -1,0 +1,137 @@
+// Lays a draft's items end to end, as they play once the withdrawals are cut out.
+import json { Json }
+import ./cutting { Clip, CutClip }
+import ./spans { Span }
+import ./wire { LengthMs }
+import ./withdrawals { Withdrawal }
+
+// A draft as the producer arranged it.
+pub type Item = clip(Clip) | narration(Narration)
+pub data Narration { script: Text, length_ms: LengthMs, about: Clip? }
+
+// Narration is orphaned if nothing is left of the clip that it's about. If that clip has only lost
+// a part, the script may still refer to what has gone.
+pub type Standing = intact | clip_shortened | orphaned
+
+pub data CutNarration { script: Text, length_ms: Int, about_clip_id: Int?, standing: Standing }
+
+pub type Content = clip(CutClip) | narration(CutNarration)
+pub Content is Json { tag = :member("type") }
+
+// A clip with nothing left keeps its slot, so an item has the same position in every cut.
+pub data Slot { at_ms: Int, content: Content }
+pub Slot is Json
+
+pub data RunningOrder { running_ms: Int, slots: List<Slot> }
+
+// This adds up the pieces themselves, and doesn't trust the length beside them.
+spec fn played_ms(slot: Slot) -> Int {
+  match slot.content {
+    :clip(clip) => clip.pieces.sum(piece => piece.end_ms - piece.start_ms)
+    :narration(narration) => narration.length_ms
+  }
+}
+
+spec fn Content.is_cut_from(self, item: Item, withdrawals: [Withdrawal]) -> Bool {
+  match item {
+    :clip(clip) => self is :clip(cut) and cut.is_cut_from(clip, withdrawals)
+    :narration(narration) => self is :narration(cut)
+      and cut.script == narration.script
+      and cut.length_ms == narration.length_ms
+      and (cut.standing is :orphaned)
+        == (narration.about is some(clip) and is_gone(clip, withdrawals))
+  }
+}
+
+// Not one unbroken second of it is left.
+spec fn is_gone(clip: Clip, withdrawals: [Withdrawal]) -> Bool {
+  every usable: Span {
+    not (usable.is_inside(clip.span)
+      and usable.end_ms - usable.start_ms >= 1000
+      and cutting.is_clear(clip.tape_id, usable, withdrawals))
+  }
+}
+
+fn standing(about: Clip?, withdrawals: [Withdrawal]) -> Standing {
+  claim (result is :orphaned) == (about is some(clip) and is_gone(clip, withdrawals))
+
+  clip = about else return :intact
+  left = clip.cut(withdrawals).pieces
+  if left.is_empty() { return :orphaned }
+  if left[0] == clip.span { :intact } else { :clip_shortened }
+}
+
+fn Item.cut(self, withdrawals: [Withdrawal]) -> Content {
+  claim result.is_cut_from(self, withdrawals)
+
+  match self {
+    :clip(clip) => :clip(clip.cut(withdrawals))
+    :narration(narration) => :narration(CutNarration {
+      script: narration.script,
+      length_ms: narration.length_ms,
+      about_clip_id: narration.about?.id,
+      standing: standing(narration.about, withdrawals),
+    })
+  }
+}
+
+pub fn Content.length_ms(self) -> Int {
+  match self {
+    :clip(clip) => clip.length_ms
+    :narration(narration) => narration.length_ms
+  }
+}
+
+pub fn lay_out(items: [Item], withdrawals: [Withdrawal]) -> RunningOrder {
+  // Each item keeps its place, and loses only what it has to.
+  claim result.slots.size == items.size
+  claim every i in 0..items.size { result.slots[i].content.is_cut_from(items[i], withdrawals) }
+
+  // No withdrawn millisecond is played.
+  claim every slot in result.slots {
+    if slot.content is :clip(clip) {
+      every piece in clip.pieces {
+        every withdrawal in withdrawals {
+          every ms: Int {
+            not (withdrawal.tape_id == clip.tape_id and withdrawal.span.has(ms) and piece.has(ms))
+          }
+        }
+      }
+    }
+  }
+
+  // The length is the sum of the pieces, and each slot begins as the last one ends.
+  claim result.running_ms == result.slots.sum(played_ms)
+  claim every i in 0..items.size { result.slots[i].at_ms == result.slots[..i].sum(played_ms) }
+
+  var slots = List<Slot>(), running_ms = 0
+  for at, item in items {
+    invariant slots.size == at and running_ms == slots.sum(played_ms)
+    invariant every i in 0..at { slots[i].content.is_cut_from(items[i], withdrawals) }
+    invariant every i in 0..at { slots[i].at_ms == slots[..i].sum(played_ms) }
+
+    content = item.cut(withdrawals)
+    length_ms = content.length_ms()
+    slots.push(Slot { at_ms: running_ms, content })
+    running_ms += length_ms
+  }
+
+  RunningOrder { running_ms, slots }
+}
+
+// Returns the positions of the narration that has this standing, counted from 0.
+pub fn RunningOrder.narration_that_is(self, wanted: Standing) -> List<Int> {
+  claim every i: Int {
+    result.has(i)
+      == (0 <= i < @slots.size and @slots[i].content is :narration(cut) and cut.standing == wanted)
+  }
+
+  var positions = List<Int>()
+  for position, slot in @slots {
+    if slot.content is :narration(narration) and narration.standing == wanted {
+      positions.push(position)
+    }
+  }
+
+  positions
+}

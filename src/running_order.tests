@@ -1,0 +1,37 @@
+import ./spans { Ms }
+
+fn clip(id: Int, tape_id: Int, start_ms: Ms, end_ms: Ms) -> Clip {
+  Clip { id, tape_id, span: Span { start_ms, end_ms } }
+}
+
+fn link(about: Clip?) -> Item {
+  :narration(Narration { script: "Next", length_ms: 500, about })
+}
+
+fn withdrawn(tape_id: Int, start_ms: Ms, end_ms: Ms) -> Withdrawal {
+  span = Span { start_ms, end_ms }
+  Withdrawal { id: 1, tape_id, speaker_id: 1, span, withdrawn_at: Moment.epoch() }
+}
+
+const late = clip(1, 1, 20_000, 30_000)
+const early = clip(2, 1, 0, 10_000)
+const other_tape = clip(3, 2, 0, 10_000)
+
+test "items keep the producer's order, and close up after a withdrawal" {
+  items: List<Item> = [:clip(late), link(early), :clip(early), :clip(other_tape), :clip(late)]
+  expect lay_out(items, []).running_ms == 40_500
+
+  order = lay_out(items, [withdrawn(1, 999, 22_000)])
+  expect order.slots.map(slot => slot.at_ms) == [0, 8000, 8500, 8500, 18_500]
+  expect order.running_ms == 26_500
+}
+
+test "narration stands or falls with the clip that it's about" {
+  items = [link(none), link(early), link(late), link(other_tape)]
+  order = lay_out(items, [withdrawn(1, 999, 22_000)])
+  expect order.narration_that_is(:intact) == [0, 3]
+  expect order.narration_that_is(:orphaned) == [1]
+  expect order.narration_that_is(:clip_shortened) == [2]
+}
+
+expect lay_out([], [withdrawn(1, 0, 1)]).running_ms == 0
