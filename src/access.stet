@@ -148,3 +148,38 @@ Clips is tables.Unowned { name = "clip" }
 pub fn clips(staff: Staff<Text>) -> sql.Rows<Clips> { Clips.whole().for_staff(staff).read_only() }
 
 pub fn Producer.clips(self) -> sql.Writable<Clips, sql.Everyone> { Clips.whole().for_staff(@staff) }
+
+// ## Episodes
+
+pub type Episodes {}
+Episodes is tables.Unowned { name = "episode" }
+
+pub fn episodes(staff: Staff<Text>) -> sql.Rows<Episodes> {
+  Episodes.whole().for_staff(staff).read_only()
+}
+
+pub fn Producer.episodes(self) -> sql.Writable<Episodes, sql.Everyone> {
+  Episodes.whole().for_staff(@staff)
+}
+
+pub type Drafts {}
+Drafts is tables.Unowned { name = "draft" }
+
+pub fn drafts(staff: Staff<Text>) -> sql.Rows<Drafts> {
+  Drafts.whole().for_staff(staff).read_only()
+}
+
+pub fn Producer.drafts(self) -> sql.Writable<Drafts, sql.Everyone> {
+  Drafts.whole().for_staff(@staff)
+}
+
+pub type DraftItems {}
+DraftItems is tables.Unowned { name = "draft_item" }
+
+pub fn draft_items(staff: Staff<Text>) -> sql.Rows<DraftItems> {
+  DraftItems.whole().for_staff(staff).read_only()
+}
+
+pub fn Producer.draft_items(self) -> sql.Writable<DraftItems, sql.Everyone> {
+  DraftItems.whole().for_staff(@staff)
+}

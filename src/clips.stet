@@ -22,6 +22,11 @@ pub fn find(edit tx: Tx, staff: Staff<Text>, id: Int) -> Clip {
   error.found(tx.find<Clip>(access.clips(staff), id))
 }
 
+pub fn by_id(edit tx: Tx, staff: Staff<Text>, ids: [Int]) -> Map<Int, Clip> {
+  found = tx.all<Clip>("select * from {access.clips(staff)} where id = any({ids})")
+  Map.of(found, clip => (clip.id, clip))
+}
+
 // Returns every withdrawal that overlaps one of these clips.
 pub fn withdrawals_from(edit tx: Tx, staff: Staff<Text>, clip_ids: [Int]) -> List<Withdrawal> {
   tx.all<Withdrawal>("""

@@ -95,5 +95,26 @@ pub Migrations is db.Schema {
         create index clip_by_tape on clip (tape_id, id)
         """,
     ),
+    db.step(
+      "create_episode_and_draft",
+      """
+        create table episode (id bigserial primary key, title text not null);
+        create table draft (
+          id bigserial primary key,
+          episode_id bigint not null references episode,
+          created_at timestamptz not null default now());
+        create index draft_by_episode on draft (episode_id, id);
+        create table draft_item (
+          draft_id bigint not null references draft,
+          position bigint not null,
+          clip_id bigint references clip,
+          script text,
+          length_ms bigint check (length_ms > 0),
+          primary key (draft_id, position),
+          check (clip_id is not null or script is not null),
+          check ((script is null) = (length_ms is null)));
+        create index draft_item_by_clip on draft_item (clip_id, draft_id)
+        """,
+    ),
   ]
 }

@@ -12,6 +12,8 @@ import ./access { Role }
 import ./accounts
 import ./clips
 import ./database
+import ./drafts
+import ./episodes
 import ./tapes
 import ./transcripts
 import ./withdrawals
@@ -22,6 +24,8 @@ fn add_routes(edit router: http.Router<Text>) {
   transcripts.add_routes(edit router)
   withdrawals.add_routes(edit router)
   clips.add_routes(edit router)
+  episodes.add_routes(edit router)
+  drafts.add_routes(edit router)
   router.health("/healthz", () => true)
 }
 

@@ -72,3 +72,27 @@ pub fn log_clip(tape: Int, start_ms: Int, end_ms: Int) -> Int {
   body = json.object().put("span", Times { start_ms, end_ms }).finish()
   producer().post("/tapes/{tape}/clips", body).int_at("id")
 }
+
+pub fn add_episode() -> Int {
+  producer().post("/episodes", `{"title":"The mill"}`).int_at("id")
+}
+
+// This and `narrate` return a draft's item, as JSON.
+pub fn play(clip: Int) -> Text {
+  json.object().put("type", "clip").put("clip_id", clip).finish()
+}
+
+pub fn narrate(length_ms: Int, about: Int? = none) -> Text {
+  json.object()
+    .put("type", "narration")
+    .put("script", "She went on.")
+    .put("length_ms", length_ms)
+    .put("about_clip_id", about)
+    .finish()
+}
+
+pub fn post_draft(episode: Int, items: [Text]) -> Reply {
+  producer().post("/episodes/{episode}/drafts", `{"items":[` + items.join(",") + "]}")
+}
+
+pub fn arrange(episode: Int, items: [Text]) -> Int { post_draft(episode, items).int_at("id") }

@@ -1,0 +1,58 @@
+import keys
+import server/scenarios
+import ./studio {
+  add_episode, add_person, add_tape, arrange, log_clip, log_line, narrate, play, post_draft,
+  producer, test_keys, with_server,
+}
+
+with scenarios
+with Keys, keys.KeyChecks = test_keys()
+
+test "a withdrawal reaches every edit of an episode" {
+  with_server(() => {
+    (ann, eve, tape) = (add_person("Ann"), add_person("Eve", "editor"), add_tape())
+    log_line(tape, ann, 0, 60_000, "a long answer")
+    (long, short) = (log_clip(tape, 0, 30_000), log_clip(tape, 12_000, 20_500))
+    episode = add_episode()
+    first = arrange(episode, [narrate(2000, short), play(short), play(long), narrate(1000)])
+    _ = arrange(episode, [play(long), narrate(500, long), play(long)])
+    expect eve.client.get("/drafts/{first}").int_at("running_ms") == 41_500
+
+    _ = ann.withdraw(tape, 10_000, 20_000)
+    shown = eve.client.get("/drafts/{first}")
+    expect shown.int_at("running_ms") == 23_000 and shown.json_at("orphaned_narration") == "[0]"
+    expect shown.text_at("items.0.content.standing") == "orphaned"
+    expect shown.json_at("items.1.content.pieces") == "[]"
+    expect shown.json_at("items.2.content.pieces")
+      == `[{"start_ms":0,"end_ms":10000},{"start_ms":20000,"end_ms":30000}]`
+    expect shown.int_at("items.3.at_ms") == 22_000
+
+    listed = eve.client.get("/episodes/{episode}/drafts")
+    expect listed.int_at("items.0.running_ms") == 40_500
+    expect listed.int_at("items.1.running_ms") == 23_000
+    expect eve.client.get("/episodes/{add_episode()}/drafts").int_at("items.size") == 0
+  })
+}
+
+test "a draft that can't be played is refused" {
+  with_server(() => {
+    (episode, clip) = (add_episode(), log_clip(add_tape(), 0, 1000))
+    expect post_draft(episode, []).status() == 400
+    expect post_draft(episode, [play(99)]).text_at("code") == "unknown_clip"
+    expect post_draft(episode, [narrate(1000, clip)]).text_at("code") == "stray_narration"
+    expect post_draft(episode, [play(clip), narrate(86_399_001)]).text_at("code") == "too_long"
+    expect post_draft(99, [play(clip)]).status() == 404
+    expect post_draft(episode, [play(clip), narrate(86_399_000)]).int_at("id") == 1
+  })
+}
+
+test "a draft that's sent again with its key is saved once" {
+  with_server(() => {
+    (episode, body) =
+      (add_episode(), `{"items":[{"type":"narration","script":"Hi","length_ms":9}]}`)
+    retrying = producer().with_header("idempotency-key", "k")
+    _ = simulate(only: [:lost_reply], () => retrying.post("/episodes/{episode}/drafts", body))
+    expect retrying.post("/episodes/{episode}/drafts", body).status() == 201
+    expect producer().get("/episodes/{episode}/drafts").int_at("items.size") == 1
+  })
+}
