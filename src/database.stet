@@ -116,5 +116,9 @@ pub Migrations is db.Schema {
         create index draft_item_by_clip on draft_item (clip_id, draft_id)
         """,
     ),
+    db.step(
+      "date_drafts_by_withdrawal",
+      "alter table draft add last_withdrawal_id bigint not null default 0",
+    ),
   ]
 }

@@ -94,11 +94,11 @@ fn add_draft(producer: Producer, edit tx: Tx, id: Int, new: NewDraft) -> Created
   episode = episodes.find(edit tx, producer.staff, id)
   check_items(edit tx, producer.staff, new.items)
 
-  draft = row.required(
-    tx.execute_one<Added>(
-      "insert into {producer.drafts()} (episode_id) values ({episode.id}) returning *"
-    )
-  )
+  last_withdrawal_id = access.last_withdrawal_id(edit tx)
+  draft = row.required(tx.execute_one<Added>("""
+    insert into {producer.drafts()} (episode_id, last_withdrawal_id)
+    values ({episode.id}, {last_withdrawal_id}) returning *
+    """))
   rows = List.filled_by(new.items.size, at => new.items[at].to_row(draft.id, at))
   _ = tx.insert_all(producer.draft_items(), rows)
   Created(draft)
@@ -137,6 +137,11 @@ fn ItemRow.to_item(self, used: Map<Int, Clip>) -> Item {
 }
 
 pub fn Contents.now(self) -> RunningOrder { running_order.lay_out(@items, @withdrawals) }
+
+// Returns the draft as it played once this withdrawal was made, and before the next.
+pub fn Contents.as_of(self, withdrawal_id: Int) -> RunningOrder {
+  running_order.lay_out(@items, @withdrawals.filter(each => each.id <= withdrawal_id))
+}
 
 data Summary is Json {
   id: Int,

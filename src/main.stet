@@ -14,6 +14,7 @@ import ./clips
 import ./database
 import ./drafts
 import ./episodes
+import ./reports
 import ./tapes
 import ./transcripts
 import ./withdrawals
@@ -26,6 +27,7 @@ fn add_routes(edit router: http.Router<Text>) {
   clips.add_routes(edit router)
   episodes.add_routes(edit router)
   drafts.add_routes(edit router)
+  reports.add_routes(edit router)
   router.health("/healthz", () => true)
 }
 

@@ -135,3 +135,25 @@ pub fn RunningOrder.narration_that_is(self, wanted: Standing) -> List<Int> {
 
   positions
 }
+
+// Returns the ids of the clips in which some of the withdrawal's passage is heard.
+pub fn RunningOrder.clips_that_play(self, passage: Withdrawal) -> List<Int> {
+  claim every id: Int {
+    result.has(id) == any slot in @slots {
+      slot.content is :clip(clip)
+        and clip.clip_id == id
+        and clip.tape_id == passage.tape_id
+        and any piece in clip.pieces { not piece.avoids([passage.span]) }
+    }
+  }
+
+  var ids = List<Int>()
+  for slot in @slots {
+    :clip(clip) = slot.content else continue
+    if clip.tape_id == passage.tape_id and clip.pieces.any(piece => piece.overlaps(passage.span)) {
+      ids.push_unique(clip.clip_id)
+    }
+  }
+
+  ids
+}

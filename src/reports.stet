@@ -1,0 +1,97 @@
+// Tells the editor what a withdrawal affected. A report is worked out from the history of
+// withdrawals, so later ones don't change it.
+import error
+import json { Json }
+import sql
+import server/db { Page, PageRequest, Tx }
+import server/http { Staff }
+import server/verbs { Verbs }
+import ./access
+import ./drafts { Draft, DraftPaging }
+import ./episodes { Episode }
+import ./running_order { RunningOrder, Standing }
+import ./withdrawals { Withdrawal }
+
+pub fn add_routes(edit router: http.Router<Text>) {
+  router.query("GET /withdrawals/:id/drafts", list_affected_drafts)
+}
+
+// Returns the drafts that were logged with some of the passage. An earlier withdrawal may already
+// have cut it out of them.
+fn drafts_logged_with(staff: Staff<Text>, passage: Withdrawal) -> sql.Rows<access.Drafts> {
+  access.drafts(staff).where("""
+    id in (
+      select draft_item.draft_id
+      from {access.draft_items(staff)} join {access.clips(staff)} on clip.id = draft_item.clip_id
+      where clip.tape_id = {passage.tape_id}
+        and clip.start_ms < {passage.span.end_ms} and {passage.span.start_ms} < clip.end_ms)
+    """)
+}
+
+// An empty page would read as "nothing was affected", so it's only returned at the end of a list.
+fn first_page_with_items<T: Owned>(
+  take wanted: PageRequest,
+  read_page: fn(PageRequest) -> Page<T> fails error.Error,
+) -> Page<T> {
+  loop {
+    page = read_page(wanted)
+    if page.next is none or not page.items.is_empty() { return page }
+    wanted.after = page.next
+  }
+}
+
+data AffectedDraft is Json {
+  episode: Episode,
+  draft_id: Int,
+  clip_ids: List<Int>,
+  before_ms: Int,
+  after_ms: Int,
+  orphaned_narration: List<Int>,   // The clip that it's about has gone.
+  narration_to_review: List<Int>,  // The clip that it's about is shorter.
+}
+
+fn narration_about(order: RunningOrder, clip_ids: [Int], standing: Standing) -> List<Int> {
+  order.narration_that_is(standing).filter(position => {
+    order.slots[position].content is :narration(narration)
+      and narration.about_clip_id is some(id)
+      and clip_ids.has(id)
+  })
+}
+
+fn effect_on_draft(
+  edit tx: Tx,
+  staff: Staff<Text>,
+  draft: Draft,
+  withdrawal: Withdrawal,
+) -> AffectedDraft? {
+  contents = drafts.contents(edit tx, staff, draft.id)
+  before = contents.as_of(withdrawal.id - 1)
+  clip_ids = before.clips_that_play(withdrawal)
+  if clip_ids.is_empty() { return none }
+
+  after = contents.as_of(withdrawal.id)
+  AffectedDraft {
+    episode: episodes.find(edit tx, staff, draft.episode_id),
+    draft_id: draft.id,
+    before_ms: before.running_ms,
+    after_ms: after.running_ms,
+    orphaned_narration: narration_about(after, clip_ids, :orphaned),
+    narration_to_review: narration_about(after, clip_ids, :clip_shortened),
+    clip_ids,
+  }
+}
+
+fn list_affected_drafts(
+  staff: Staff<Text>,
+  edit tx: Tx,
+  id: Int,
+  paging: DraftPaging,
+) -> Page<AffectedDraft> {
+  withdrawal = error.found(tx.find<Withdrawal>(access.withdrawals(staff), id))
+  rows = drafts_logged_with(staff, withdrawal).where("last_withdrawal_id < {id}")
+  first_page_with_items(paging.page(), wanted => {
+    page = tx.page<Draft>(rows, "id desc", wanted)
+    items = page.items.filter_map(draft => effect_on_draft(edit tx, staff, draft, withdrawal))
+    Page { items, next: page.next }
+  })
+}

@@ -1,0 +1,60 @@
+import keys
+import server/scenarios
+import ./studio {
+  add_episode, add_person, add_tape, arrange, log_clip, log_line, narrate, play, producer,
+  test_keys, with_server,
+}
+
+with scenarios
+with Keys, keys.KeyChecks = test_keys()
+
+fn affected_drafts(withdrawal: Int, query: Str = "") -> Page<AffectedDraft> {
+  json.decode<Page<AffectedDraft>>(producer().get("/withdrawals/{withdrawal}/drafts{query}").body)
+}
+
+test "a report has each draft's new running time, and the narration that lost its clip" {
+  with_server(() => {
+    (ann, tape, episode) = (add_person("Ann"), add_tape(), add_episode())
+    log_line(tape, ann, 0, 60_000, "a long answer")
+    (long, short) = (log_clip(tape, 0, 30_000), log_clip(tape, 12_000, 20_500))
+    (untouched, gone_already) = (log_clip(tape, 20_000, 25_000), log_clip(tape, 50_000, 55_000))
+    clips = [long, short, untouched, gone_already]
+    draft = arrange(episode, clips.map(play) + clips.map(clip => narrate(1000, clip)))
+    _ = arrange(episode, [play(untouched)])
+
+    _ = ann.withdraw(tape, 50_000, 55_000)
+    expect ann.withdraw(tape, 10_000, 20_000).int_at("id") == 2
+
+    // Neither a later draft nor a later withdrawal changes the report.
+    _ = arrange(episode, [play(long)])
+    _ = ann.withdraw(tape, 0, 60_000)
+    expect affected_drafts(2).items == [
+      AffectedDraft {
+        episode: Episode { id: episode, title: "The mill" },
+        draft_id: draft,
+        clip_ids: [long, short],
+        before_ms: 47_500,
+        after_ms: 29_000,
+        orphaned_narration: [5],
+        narration_to_review: [4],
+      },
+    ]
+    expect producer().get("/withdrawals/4/drafts").status() == 404
+  })
+}
+
+test "a report passes over drafts that had already lost the passage" {
+  with_server(() => {
+    (ann, tape, episode) = (add_person("Ann"), add_tape(), add_episode())
+    log_line(tape, ann, 0, 60_000, "a long answer")
+    (whole, opening) = (log_clip(tape, 0, 60_000), log_clip(tape, 0, 5000))
+    for clip in [whole, opening, opening, whole] { _ = arrange(episode, [play(clip)]) }
+    _ = ann.withdraw(tape, 0, 4500)
+    _ = ann.withdraw(tape, 4500, 9000)
+
+    first = affected_drafts(2, "?limit=1")
+    second = affected_drafts(2, "?limit=1&after={first.next else ""}")
+    expect (first.items + second.items).map(each => each.draft_id) == [4, 1]
+    expect second.next is none
+  })
+}
