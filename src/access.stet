@@ -183,3 +183,14 @@ pub fn draft_items(staff: Staff<Text>) -> sql.Rows<DraftItems> {
 pub fn Producer.draft_items(self) -> sql.Writable<DraftItems, sql.Everyone> {
   DraftItems.whole().for_staff(@staff)
 }
+
+pub type Airings {}
+Airings is tables.Unowned { name = "airing" }
+
+pub fn airings(staff: Staff<Text>) -> sql.Rows<Airings> {
+  Airings.whole().for_staff(staff).read_only()
+}
+
+pub fn Producer.airings(self) -> sql.Writable<Airings, sql.Everyone> {
+  Airings.whole().for_staff(@staff)
+}

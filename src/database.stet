@@ -120,5 +120,16 @@ pub Migrations is db.Schema {
       "date_drafts_by_withdrawal",
       "alter table draft add last_withdrawal_id bigint not null default 0",
     ),
+    db.step(
+      "create_airing",
+      """
+        create table airing (
+          id bigserial primary key,
+          draft_id bigint not null references draft,
+          aired_at timestamptz not null,
+          last_withdrawal_id bigint not null);
+        create index airing_by_draft on airing (draft_id)
+        """,
+    ),
   ]
 }

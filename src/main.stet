@@ -10,6 +10,7 @@ import server/db { Db }
 import server/http
 import ./access { Role }
 import ./accounts
+import ./airings
 import ./clips
 import ./database
 import ./drafts
@@ -28,6 +29,7 @@ fn add_routes(edit router: http.Router<Text>) {
   episodes.add_routes(edit router)
   drafts.add_routes(edit router)
   reports.add_routes(edit router)
+  airings.add_routes(edit router)
   router.health("/healthz", () => true)
 }
 

@@ -1,5 +1,5 @@
 // Tells the editor what a withdrawal affected. A report is worked out from the history of
-// withdrawals, so later ones don't change it.
+// withdrawals, so later withdrawals don't change it.
 import error
 import json { Json }
 import sql
@@ -7,6 +7,7 @@ import server/db { Page, PageRequest, Tx }
 import server/http { Staff }
 import server/verbs { Verbs }
 import ./access
+import ./airings { Airing }
 import ./drafts { Draft, DraftPaging }
 import ./episodes { Episode }
 import ./running_order { RunningOrder, Standing }
@@ -14,6 +15,7 @@ import ./withdrawals { Withdrawal }
 
 pub fn add_routes(edit router: http.Router<Text>) {
   router.query("GET /withdrawals/:id/drafts", list_affected_drafts)
+  router.query("GET /withdrawals/:id/airings", list_affected_airings)
 }
 
 // Returns the drafts that were logged with some of the passage. An earlier withdrawal may already
@@ -92,6 +94,51 @@ fn list_affected_drafts(
   first_page_with_items(paging.page(), wanted => {
     page = tx.page<Draft>(rows, "id desc", wanted)
     items = page.items.filter_map(draft => effect_on_draft(edit tx, staff, draft, withdrawal))
+    Page { items, next: page.next }
+  })
+}
+
+data AffectedAiring is Json {
+  episode: Episode,
+  draft_id: Int,
+  airing_id: Int,
+  aired_at: Moment,
+  clip_ids: List<Int>,
+}
+
+fn effect_on_airing(
+  edit tx: Tx,
+  staff: Staff<Text>,
+  airing: Airing,
+  withdrawal: Withdrawal,
+) -> AffectedAiring? {
+  as_aired = drafts.contents(edit tx, staff, airing.draft_id).as_of(airing.last_withdrawal_id)
+  clip_ids = as_aired.clips_that_play(withdrawal)
+  if clip_ids.is_empty() { return none }
+
+  draft = drafts.find(edit tx, staff, airing.draft_id)
+  AffectedAiring {
+    episode: episodes.find(edit tx, staff, draft.episode_id),
+    draft_id: draft.id,
+    airing_id: airing.id,
+    aired_at: airing.aired_at,
+    clip_ids,
+  }
+}
+
+// Lists each broadcast in which some of the passage was heard, whenever that was recorded.
+fn list_affected_airings(
+  staff: Staff<Text>,
+  edit tx: Tx,
+  id: Int,
+  paging: DraftPaging,
+) -> Page<AffectedAiring> {
+  withdrawal = error.found(tx.find<Withdrawal>(access.withdrawals(staff), id))
+  candidates = drafts_logged_with(staff, withdrawal)
+  rows = access.airings(staff).where("draft_id in (select draft.id from {candidates})")
+  first_page_with_items(paging.page(), wanted => {
+    page = tx.page<Airing>(rows, "id desc", wanted)
+    items = page.items.filter_map(airing => effect_on_airing(edit tx, staff, airing, withdrawal))
     Page { items, next: page.next }
   })
 }

@@ -1,5 +1,5 @@
 import keys
-import server/scenarios
+import server/scenarios { move_clock }
 import ./studio {
   add_episode, add_person, add_tape, arrange, log_clip, log_line, narrate, play, producer,
   test_keys, with_server,
@@ -56,5 +56,53 @@ test "a report passes over drafts that had already lost the passage" {
     second = affected_drafts(2, "?limit=1&after={first.next else ""}")
     expect (first.items + second.items).map(each => each.draft_id) == [4, 1]
     expect second.next is none
+  })
+}
+
+fn affected_airings(withdrawal: Int) -> List<Int> {
+  reply = producer().get("/withdrawals/{withdrawal}/airings")
+  json.decode<Page<AffectedAiring>>(reply.body).items.map(each => each.airing_id)
+}
+
+fn air(draft: Int, body: Str = `{}`) -> Int {
+  move_clock(1s)
+  producer().post("/drafts/{draft}/airings", body).int_at("id")
+}
+
+test "a report has the broadcasts in which the passage was heard, and no others" {
+  with_server(() => {
+    (ann, tape, episode) = (add_person("Ann"), add_tape(), add_episode())
+    log_line(tape, ann, 0, 60_000, "a long answer")
+    draft = arrange(episode, [play(log_clip(tape, 0, 30_000))])
+    first = air(draft)
+    _ = air(arrange(episode, [play(log_clip(tape, 30_000, 40_000))]))
+    _ = ann.withdraw(tape, 500, 10_000)
+    repeat = air(draft)
+
+    // The opening half second is in no draft by now, but it did go out the first time.
+    _ = ann.withdraw(tape, 0, 500)
+    _ = ann.withdraw(tape, 29_999, 30_000)
+    expect [1, 2, 3].map(affected_airings) == [[first], [first], [repeat, first]]
+    expect affected_drafts(2).items.is_empty()
+    expect producer().get("/withdrawals/1/airings").text_at("items.0.episode.title") == "The mill"
+    expect producer().get("/drafts/{draft}").int_at("running_ms") == 19_999
+  })
+}
+
+// The clock starts on 2027-03-01.
+test "a broadcast that's recorded after a withdrawal is reported if it came first" {
+  with_server(() => {
+    (ann, tape) = (add_person("Ann"), add_tape())
+    log_line(tape, ann, 0, 60_000, "a long answer")
+    withdrawn_at = ann.withdraw(tape, 0, 5000).text_at("withdrawn_at")
+    draft = arrange(add_episode(), [play(log_clip(tape, 0, 30_000))])
+    last_year = air(draft, `{"aired_at":"2026-05-01T18:00:00Z"}`)
+    tied = air(draft, json.object().put("aired_at", withdrawn_at).finish())
+    _ = air(draft)
+    expect affected_airings(1) == [tied, last_year]
+
+    tomorrow = `{"aired_at":"2027-03-02T18:00:00Z"}`
+    expect producer().post("/drafts/{draft}/airings", tomorrow).text_at("code") == "in_future"
+    expect producer().get("/airings").int_at("items.size") == 3
   })
 }

@@ -1,0 +1,51 @@
+// An airing records that a draft was broadcast. A withdrawal still cuts that draft, as for a
+// repeat, but the airing remembers which withdrawals it went out before.
+import error
+import json { Json }
+import sql { Row }
+import server/db { Page, Tx }
+import server/http { Created, Staff }
+import server/row
+import server/verbs { Verbs }
+import ./access { Producer }
+import ./drafts
+import ./wire { Added, Paging }
+
+pub fn add_routes(edit router: http.Router<Text>) {
+  router.change("POST /drafts/:id/airings", add_airing)
+  router.read("GET /airings", list_airings)
+}
+
+// It went out with the withdrawals up to last_withdrawal_id cut from it.
+pub data Airing { id: Int, draft_id: Int, aired_at: Moment, last_withdrawal_id: Int }
+Airing is Json
+pub Airing is Row
+
+data NewAiring is Json { aired_at: Moment? }
+
+fn add_airing(producer: Producer, edit tx: Tx, id: Int, new: NewAiring) -> Created<Added> {
+  draft = drafts.find(edit tx, producer.staff, id)
+
+  // Withdrawals are dated by the database's clock.
+  now = row.required(tx.one<Moment>("select now()"))
+  aired_at = new.aired_at else now
+  error.check(aired_at <= now, "An airing is recorded once it has happened.", code: "in_future")
+
+  // It may be recorded late, after withdrawals that the broadcast didn't have. A tie counts as one
+  // of those, so that it's reported.
+  first_missed = tx.one<Int>("""
+    select id from {access.withdrawals(producer.staff)} where withdrawn_at >= {aired_at}
+    order by id limit 1
+    """)
+  last_withdrawal_id =
+    first_missed.map(missed => missed - 1) else access.last_withdrawal_id(edit tx)
+
+  Created(row.required(tx.execute_one<Added>("""
+    insert into {producer.airings()} (draft_id, aired_at, last_withdrawal_id)
+    values ({draft.id}, {aired_at}, {last_withdrawal_id}) returning *
+    """)))
+}
+
+fn list_airings(staff: Staff<Text>, paging: Paging) -> Page<Airing> {
+  db.page<Airing>(access.airings(staff), "id desc", paging.page())
+}
