@@ -2,7 +2,6 @@ import keys
 import server/access_test { Customer }
 import server/request_search
 import server/scenarios
-import server/test_db
 import ./studio {
   add_episode, add_person, add_tape, arrange, log_clip, log_line, narrate, play, producer,
   test_keys, with_server,
