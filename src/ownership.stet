@@ -36,12 +36,14 @@ pub fn is_own_passage(speaker_id: Int, passage: Span, turns: [Turn]) -> Bool {
     if spans.covers(own, ms) { speaks_at(speaker_id, ms, turns) }
   }
 
-  passage.without(own).all(gap => is_pause(gap, passage, turns))
+  // The two lists differ if anyone else speaks in a gap.
+  gaps = passage.without(own)
+  silences = passage.without(turns.map(turn => turn.span))
+  gaps == silences and gaps.all(gap => is_pause(gap, passage))
 }
 
-fn is_pause(gap: Span, passage: Span, turns: [Turn]) -> Bool {
+fn is_pause(gap: Span, passage: Span) -> Bool {
   passage.start_ms < gap.start_ms
     and gap.end_ms < passage.end_ms
     and gap.length_ms() <= longest_pause_ms
-    and not turns.any(turn => turn.span.overlaps(gap))
 }
