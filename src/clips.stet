@@ -27,15 +27,10 @@ pub fn by_id(edit tx: Tx, staff: Staff<Text>, ids: [Int]) -> Map<Int, Clip> {
   Map.of(found, clip => (clip.id, clip))
 }
 
-// Returns every withdrawal that overlaps one of these clips.
-pub fn withdrawals_from(edit tx: Tx, staff: Staff<Text>, clip_ids: [Int]) -> List<Withdrawal> {
-  tx.all<Withdrawal>("""
-    select * from {access.withdrawals(staff)}
-    where exists (
-      select 1 from {access.clips(staff)}
-      where clip.id = any({clip_ids}) and clip.tape_id = withdrawal.tape_id
-        and clip.start_ms < withdrawal.end_ms and withdrawal.start_ms < clip.end_ms)
-    """)
+// Returns every withdrawal from these clips' tapes.
+pub fn withdrawals_from(edit tx: Tx, staff: Staff<Text>, clips: [Clip]) -> List<Withdrawal> {
+  tape_ids = Set.of(clips.map(clip => clip.tape_id)).keys()
+  tx.all<Withdrawal>("select * from {access.withdrawals(staff)} where tape_id = any({tape_ids})")
 }
 
 data NewClip is Json { span: Span }
@@ -55,10 +50,11 @@ fn add_clip(producer: Producer, edit tx: Tx, id: Int, new: NewClip) -> Created<A
 fn list_clips(staff: Staff<Text>, edit tx: Tx, id: Int, paging: Paging) -> Page<CutClip> {
   tape = tapes.find(edit tx, staff, id)
   page = tx.page<Clip>(access.clips(staff).where("tape_id = {tape.id}"), "id", paging.page())
-  withdrawn = withdrawals_from(edit tx, staff, page.items.map(clip => clip.id))
+  withdrawn = withdrawals_from(edit tx, staff, page.items)
   Page { items: page.items.map(clip => clip.cut(withdrawn)), next: page.next }
 }
 
 fn show_clip(staff: Staff<Text>, edit tx: Tx, id: Int) -> CutClip {
-  find(edit tx, staff, id).cut(withdrawals_from(edit tx, staff, [id]))
+  clip = find(edit tx, staff, id)
+  clip.cut(withdrawals_from(edit tx, staff, [clip]))
 }

@@ -113,7 +113,7 @@ pub fn find(edit tx: Tx, staff: Staff<Text>, id: Int) -> Draft {
   error.found(tx.find<Draft>(access.drafts(staff), id))
 }
 
-// A draft's items, and every withdrawal that overlaps them. The fields are private, so other
+// A draft's items, and every withdrawal from their tapes. The fields are private, so other
 // modules only get a draft once it has been cut.
 pub type Contents { items: List<Item>, withdrawals: List<Withdrawal> }
 
@@ -121,11 +121,10 @@ pub fn contents(edit tx: Tx, staff: Staff<Text>, draft_id: Int) -> Contents {
   rows = tx.all<ItemRow>(
     "select * from {access.draft_items(staff)} where draft_id = {draft_id} order by position"
   )
-  clip_ids = rows.filter_map(each => each.clip_id)
-  used = clips.by_id(edit tx, staff, clip_ids)
+  used = clips.by_id(edit tx, staff, rows.filter_map(each => each.clip_id))
   Contents {
     items: rows.map(each => each.to_item(used)),
-    withdrawals: clips.withdrawals_from(edit tx, staff, clip_ids),
+    withdrawals: clips.withdrawals_from(edit tx, staff, used.values()),
   }
 }
 
