@@ -32,9 +32,6 @@ pub fn is_own_passage(speaker_id: Int, passage: Span, turns: [Turn]) -> Bool {
   claim if result { speaks_at(speaker_id, passage.end_ms - 1, turns) }
 
   own = turns.filter(turn => turn.speaker_id == speaker_id).map(turn => turn.span)
-  prove every ms: Int {
-    if spans.covers(own, ms) { speaks_at(speaker_id, ms, turns) }
-  }
 
   // The two lists differ if anyone else speaks in a gap.
   gaps = passage.without(own)

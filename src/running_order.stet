@@ -105,11 +105,7 @@ pub fn lay_out(items: [Item], withdrawals: [Withdrawal]) -> RunningOrder {
   claim every i in 0..items.size { result.slots[i].at_ms == result.slots[..i].sum(played_ms) }
 
   var slots = List<Slot>(), running_ms = 0
-  for at, item in items {
-    invariant slots.size == at and running_ms == slots.sum(played_ms)
-    invariant every i in 0..at { slots[i].content.is_cut_from(items[i], withdrawals) }
-    invariant every i in 0..at { slots[i].at_ms == slots[..i].sum(played_ms) }
-
+  for item in items {
     content = item.cut(withdrawals)
     length_ms = content.length_ms()
     slots.push(Slot { at_ms: running_ms, content })

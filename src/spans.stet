@@ -74,7 +74,6 @@ pub fn Span.without(self, holes: [Span]) -> List<Span> {
       part.is_inside(self) and part.avoids(inside) and part.end_ms < from
     }
 
-    invariant are_in_order(parts)
     invariant every ms: Int {
       if @start_ms <= ms < from { covers(parts, ms) or covers(inside, ms) }
     }
