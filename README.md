@@ -1,4 +1,94 @@
 # Interview Tape Permissions
 
-An HTTP service on Postgres that carries an interviewee's withdrawal of a passage through
-transcripts, clips and every draft of an episode. SPEC.md has the brief, and NOTES.md the rules.
+An HTTP service on Postgres for a radio producer who promises interviewees that they can take back
+what they said. She logs tapes, timed lines and clips, and arranges the clips into drafts. No audio
+is stored. When a speaker withdraws a passage, its words are erased, every clip and draft is cut
+around it, and the editor can see the new running times, orphaned narration and aired episodes.
+
+## Running it
+
+    stet build                                  # writes tmp/main
+    export ADMIN_TOKEN=$(openssl rand -hex 16)  # the first producer's token
+    DATABASE_URL=postgres://... tmp/main        # Postgres 14 or later; it makes its own tables
+
+It listens on 127.0.0.1:8080, unless HOST or PORT says otherwise. To try it on a development
+database, run `kit/bin/with-database tmp/main`. Then, on a new database, with curl and jq:
+
+```sh
+as() { token=$1 path=$2; shift 2; curl -sS -H "Authorization: Bearer $token" "127.0.0.1:8080$path" "$@"; echo; }
+
+as $ADMIN_TOKEN /accounts --json '{"name": "Ann", "role": "speaker"}'
+ANN=$(as $ADMIN_TOKEN /accounts/2/token -X POST | jq -r .token)
+as $ADMIN_TOKEN /tapes --json '{"title": "At the mill", "length_ms": 60000}'
+as $ADMIN_TOKEN /tapes/1/lines --json '{"lines": [
+  {"speaker_id": 2, "span": {"start_ms": 10000, "end_ms": 14000}, "words": "I never liked him."}]}'
+as $ADMIN_TOKEN /tapes/1/clips --json '{"span": {"start_ms": 0, "end_ms": 30000}}'
+as $ADMIN_TOKEN /tapes/1/clips --json '{"span": {"start_ms": 9500, "end_ms": 14000}}'
+as $ADMIN_TOKEN /episodes --json '{"title": "The mill"}'
+as $ADMIN_TOKEN /episodes/1/drafts --json '{"items": [
+  {"type": "clip", "clip_id": 1},
+  {"type": "narration", "script": "Of the owner, she said:", "length_ms": 2000, "about_clip_id": 2},
+  {"type": "clip", "clip_id": 2}]}'
+as $ADMIN_TOKEN /drafts/1/airings --json '{}'
+
+as $ANN /my/withdrawals --json '{"tape_id": 1, "span": {"start_ms": 10000, "end_ms": 14000}}'
+as $ANN /my/lines                       # Her words are null.
+as $ADMIN_TOKEN /drafts/1               # Clip 1 is in two pieces, and clip 2 has none.
+as $ADMIN_TOKEN /withdrawals/1/drafts   # It went from 36500 ms to 28000, and item 1 is orphaned.
+as $ADMIN_TOKEN /withdrawals/1/airings  # The passage was broadcast.
+```
+
+## Routes
+
+An account is a `speaker`, an `editor` or a `producer`. Anyone who's signed in has the `/my` routes,
+editors can read the rest, and producers can also change it. A `span` is `{start_ms, end_ms}` on a
+tape, and doesn't include its end.
+
+| Route | What it's for |
+|-|-|
+| `GET /my/lines` | The caller's own lines |
+| `POST`, `GET /my/withdrawals` | Withdraw `{tape_id, span}`, or list what the caller has withdrawn |
+| `POST`, `GET /accounts` | `{name, role}` |
+| `POST /accounts/:id/token` | A new token, which ends the last one |
+| `POST`, `GET /tapes` | `{title, length_ms}` |
+| `POST`, `GET /tapes/:id/lines` | `{lines: [{speaker_id, span, words}]}` |
+| `DELETE /lines/:id` | Remove a line that was logged wrongly |
+| `POST`, `GET /tapes/:id/clips` | `{span}` |
+| `GET /clips/:id`, `GET /clips/:id/lines` | A clip's surviving pieces, and the lines that it was logged over |
+| `POST`, `GET /episodes` | `{title}` |
+| `POST`, `GET /episodes/:id/drafts` | Save an edit as a new draft, or list every edit's running time |
+| `GET /drafts/:id` | The running order. Narration is `intact`, `clip_shortened` or `orphaned` |
+| `POST /drafts/:id/airings`, `GET /airings` | `{aired_at}`, which is now if it's left out |
+| `GET /withdrawals` | Everyone's withdrawals, newest first |
+| `GET /withdrawals/:id/drafts` | Each draft that it shortened: `before_ms`, `after_ms`, `orphaned_narration` and `narration_to_review` |
+| `GET /withdrawals/:id/airings` | Each broadcast in which some of the passage was heard |
+| `GET /healthz` | Whether the server is up. It needs no token |
+
+Narration is named by its position in the draft's `items`, from 0. A list has `items`, and `next` if
+there are more, and takes `?limit=` and `?after=NEXT`. A failure has an `error`, and often a `code`.
+A write may be retried safely under an `Idempotency-Key` header.
+
+## How sure it is
+
+Clips and drafts are stored as they were logged, and are cut each time that they're read. So there's
+no copy that a withdrawal could miss.
+
+**Proved,** of the functions that cut, for any clips and withdrawals that they're given:
+- No piece of a clip or a draft has a millisecond of a withdrawn passage, or lasts under a second.
+- Any unbroken second of a clip that nobody withdrew is kept, and undivided.
+- A draft's items keep their order, and so do a clip's pieces.
+- A draft's length is exactly the sum of its pieces and narration, and each item starts as the last ends.
+- Narration is orphaned just when no usable piece is left of the clip that it's about.
+- The clips named as playing a passage are just those with a piece that overlaps it.
+
+**Proved,** of the test for whose a passage is, given the tape's lines: it has to begin and end in the
+speaker's own lines, it can't take a millisecond that someone else has to themselves, and any part
+of one of their own lines passes.
+
+**Checked by the database,** at every commit: a withdrawal is never changed or deleted, and none of
+a speaker's lines has words if it overlaps a passage that they've withdrawn.
+
+**Only tested:** fetching the right rows for those functions, the JSON, who may use each route and
+read each line, passages that cross a pause, and which drafts and airings a report lists. The tests
+compare the server with a plain model, try each route as each kind of caller, and inject crashes and
+races. test/full_size.py runs two real servers with a day-long tape and drafts of 500 clips.
