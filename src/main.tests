@@ -1,5 +1,6 @@
 // Compares the whole server with a plain model, in which a tape is a row of half seconds. The model
-// is written from SPEC.md, and edits its clips in place where the server cuts them on each read.
+// is written from SPEC.md and NOTES.md. It edits clips in place, where the server cuts on each
+// read.
 import json
 import server/scenarios { kill, move_clock, start }
 import ./studio {
@@ -90,7 +91,7 @@ fn compare(actions: [Action]) {
       said(speakers[line.speaker], line.first * tick_ms, line.end * tick_ms, line.words)
     }))
 
-    var words = transcript.map(line => copy line.words), withdrawn = List<Stretch>()
+    var words = transcript.map(line => copy line.words), withdrawn = List<(Int, Stretch)>()
     var drafts = List<ModelDraft>(), aired = List<ModelDraft>()
     for action in actions {
       move_clock(1s)
@@ -103,7 +104,7 @@ fn compare(actions: [Action]) {
             clips: cuts.map(cut => List.filled_by(cut.end() - cut.first(), i => cut.first() + i)),
           }
 
-          for passage in withdrawn { draft.remove(passage) }
+          for (_, passage) in withdrawn { draft.remove(passage) }
           drafts.push(draft)
         }
         :air_latest => if drafts.last() is some(draft) {
@@ -114,13 +115,20 @@ fn compare(actions: [Action]) {
           speaker = if is_bo { 1 } else { 0 }
           reply =
             speakers[speaker].withdraw(tape, passage.first() * tick_ms, passage.end() * tick_ms)
-          expect reply.status() == if may_withdraw(speaker, passage) { 200 } else { 403 }
-          if reply.status() == 200 and reply.int_at("id") > withdrawn.size {
-            expect_reports(reply.int_at("id"), passage, drafts, aired)
-            withdrawn.push(passage)
-          }
+          earlier = withdrawn.find_where(((owner, covered)) => {
+            owner == speaker
+              and covered.first() <= passage.first()
+              and passage.end() <= covered.end()
+          })
 
-          if reply.status() == 200 {
+          if earlier is some(at) {
+            expect reply.status() == 200 and reply.int_at("id") == at + 1
+          } else if not may_withdraw(speaker, passage) {
+            expect reply.status() == 403
+          } else {
+            withdrawn.push((speaker, passage))
+            expect reply.status() == 200 and reply.int_at("id") == withdrawn.size
+            expect_reports(withdrawn.size, passage, drafts, aired)
             for edit draft in drafts { draft.remove(passage) }
             for at, line in transcript {
               is_touched = line.first < passage.end() and passage.first() < line.end
@@ -167,4 +175,11 @@ test "the server agrees with a plain model" (actions: Actions) {
     :air_latest,
   ]
   compare(opening + actions)
+}
+
+test "a passage that's already withdrawn isn't refused for ending in a pause" {
+  compare([
+    :withdraw(false, Stretch { from: 0, to: 5 }),
+    :withdraw(false, Stretch { from: 0, to: 4 }),
+  ])
 }
