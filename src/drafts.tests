@@ -34,6 +34,33 @@ test "a withdrawal reaches every edit of an episode" {
   })
 }
 
+test "each clip of a draft is cut by the withdrawals from its own tape" {
+  with_server(() => {
+    (ann, bo, episode) = (add_person("Ann"), add_person("Bo"), add_episode())
+    tapes = [add_tape(), add_tape(), add_tape(), add_tape()]
+    for at, tape in tapes {
+      log_line(tape, [ann, bo][at % 2], 0, 60_000, "a long answer")
+    }
+
+    // The clips have the same times, and are played in another order than they were logged in.
+    clips = tapes.map(tape => log_clip(tape, 0, 10_000))
+    draft = arrange(episode, [2, 0, 3, 1].map(at => play(clips[at])) + [narrate(500, clips[1])])
+    _ = ann.withdraw(tapes[0], 0, 1000)
+    _ = bo.withdraw(tapes[1], 0, 10_000)
+    _ = ann.withdraw(tapes[2], 4000, 7000)
+
+    shown = producer().get("/drafts/{draft}")
+    expect [0, 1, 2, 3].map(at => shown.json_at("items.{at}.content.pieces")) == [
+      `[{"start_ms":0,"end_ms":4000},{"start_ms":7000,"end_ms":10000}]`,
+      `[{"start_ms":1000,"end_ms":10000}]`,
+      `[{"start_ms":0,"end_ms":10000}]`,
+      `[]`,
+    ]
+    expect shown.int_at("running_ms") == 26_500 and shown.json_at("orphaned_narration") == "[4]"
+    expect producer().get("/episodes/{episode}/drafts").int_at("items.0.running_ms") == 26_500
+  })
+}
+
 test "a draft that can't be played is refused" {
   with_server(() => {
     (episode, clip) = (add_episode(), log_clip(add_tape(), 0, 1000))

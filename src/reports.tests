@@ -106,3 +106,25 @@ test "a broadcast that's recorded after a withdrawal is reported if it came firs
     expect producer().get("/airings").int_at("items.size") == 3
   })
 }
+
+test "reports count the withdrawals from all of a draft's tapes, and name only the passage's clips" {
+  with_server(() => {
+    (ann, tapes) = (add_person("Ann"), [add_tape(), add_tape()])
+    for tape in tapes { log_line(tape, ann, 0, 60_000, "a long answer") }
+    clips = tapes.map(tape => log_clip(tape, 0, 10_000))
+    draft = arrange(add_episode(), clips.map(play) + clips.map(clip => narrate(1000, clip)))
+    first = air(draft)
+    _ = ann.withdraw(tapes[1], 0, 4000)
+    repeat = air(draft)
+    _ = ann.withdraw(tapes[0], 0, 3000)
+    _ = ann.withdraw(tapes[1], 3000, 9500)
+
+    reports = [1, 2, 3].flat_map(withdrawal => affected_drafts(withdrawal).items)
+    expect reports.map(each => (each.before_ms, each.after_ms))
+      == [(22_000, 18_000), (18_000, 15_000), (15_000, 9000)]
+    expect reports.map(each => each.clip_ids) == [[clips[1]], [clips[0]], [clips[1]]]
+    expect reports.map(each => each.narration_to_review) == [[3], [2], []]
+    expect reports.map(each => each.orphaned_narration) == [[], [], [3]]
+    expect [1, 2, 3].map(affected_airings) == [[first], [repeat, first], [repeat, first]]
+  })
+}
