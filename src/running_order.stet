@@ -38,9 +38,16 @@ spec fn Content.is_cut_from(self, item: Item, withdrawals: [Withdrawal]) -> Bool
     :narration(narration) => self is :narration(cut)
       and cut.script == narration.script
       and cut.length_ms == narration.length_ms
-      and (cut.standing is :orphaned)
-        == (narration.about is some(clip) and is_gone(clip, withdrawals))
+      and cut.about_clip_id == narration.about?.id
+      and cut.standing.is_true_of(narration.about, withdrawals)
   }
+}
+
+spec fn Standing.is_true_of(self, about: Clip?, withdrawals: [Withdrawal]) -> Bool {
+  clip = about else return self is :intact
+  if is_gone(clip, withdrawals) { return self is :orphaned }
+  if cutting.is_clear(clip.tape_id, clip.span, withdrawals) { return self is :intact }
+  self is :clip_shortened
 }
 
 // Not one unbroken second of it is left.
@@ -53,7 +60,7 @@ spec fn is_gone(clip: Clip, withdrawals: [Withdrawal]) -> Bool {
 }
 
 fn standing(about: Clip?, withdrawals: [Withdrawal]) -> Standing {
-  claim (result is :orphaned) == (about is some(clip) and is_gone(clip, withdrawals))
+  claim result.is_true_of(about, withdrawals)
 
   clip = about else return :intact
   left = clip.cut(withdrawals).pieces
@@ -95,6 +102,17 @@ pub fn lay_out(items: [Item], withdrawals: [Withdrawal]) -> RunningOrder {
           every ms: Int {
             not (withdrawal.tape_id == clip.tape_id and withdrawal.span.has(ms) and piece.has(ms))
           }
+        }
+      }
+    }
+  }
+
+  // Narration never passes for intact once a millisecond of its clip has been withdrawn.
+  claim every i in 0..items.size {
+    if items[i] is :narration(narration) and narration.about is some(clip) {
+      every withdrawal in withdrawals {
+        if withdrawal.tape_id == clip.tape_id and withdrawal.span.overlaps(clip.span) {
+          result.slots[i].content is :narration(cut) and cut.standing is not :intact
         }
       }
     }

@@ -34,4 +34,11 @@ test "narration stands or falls with the clip that it's about" {
   expect order.narration_that_is(:clip_shortened) == [2]
 }
 
+test "a clip that loses a millisecond is shortened, and one that's only touched is intact" {
+  expect standing(late, [withdrawn(1, 19_000, 20_000), withdrawn(1, 30_000, 31_000)]) == :intact
+  for start_ms in [20_000, 25_000, 29_999] {
+    expect standing(late, [withdrawn(1, start_ms, start_ms + 1)]) == :clip_shortened
+  }
+}
+
 expect lay_out([], [withdrawn(1, 0, 1)]).running_ms == 0
