@@ -11,6 +11,7 @@ import server/verbs { Verbs }
 import ./access { Producer }
 import ./clips
 import ./cutting { Clip }
+import ./effects { Effect }
 import ./episodes
 import ./running_order { Item, Narration, RunningOrder, Slot }
 import ./spans
@@ -140,6 +141,10 @@ pub fn Contents.now(self) -> RunningOrder { running_order.lay_out(@items, @withd
 // Returns the draft as it played once this withdrawal was made, and before the next.
 pub fn Contents.as_of(self, withdrawal_id: Int) -> RunningOrder {
   running_order.lay_out(@items, @withdrawals.filter(each => each.id <= withdrawal_id))
+}
+
+pub fn Contents.effect_of(self, withdrawal: Withdrawal) -> Effect? {
+  effects.effect_of(withdrawal, @items, @withdrawals.filter(each => each.id < withdrawal.id))
 }
 
 data Summary is Json {

@@ -1,6 +1,7 @@
 // Tells the editor what a withdrawal affected. A report is worked out from the history of
 // withdrawals, so later withdrawals don't change it.
 import error
+import format
 import json { Json }
 import sql
 import server/db { Page, PageRequest, Tx }
@@ -9,8 +10,8 @@ import server/verbs { Verbs }
 import ./access
 import ./airings { Airing }
 import ./drafts { Draft, DraftPaging }
+import ./effects { Effect }
 import ./episodes { Episode }
-import ./running_order { RunningOrder, Standing }
 import ./withdrawals { Withdrawal }
 
 pub fn add_routes(edit router: http.Router<Text>) {
@@ -42,23 +43,7 @@ fn first_page_with_items<T: Owned>(
   }
 }
 
-data AffectedDraft is Json {
-  episode: Episode,
-  draft_id: Int,
-  clip_ids: List<Int>,
-  before_ms: Int,
-  after_ms: Int,
-  orphaned_narration: List<Int>,   // The clip that it's about has gone.
-  narration_to_review: List<Int>,  // The clip that it's about is shorter.
-}
-
-fn narration_about(order: RunningOrder, clip_ids: [Int], standing: Standing) -> List<Int> {
-  order.narration_that_is(standing).filter(position => {
-    order.slots[position].content is :narration(narration)
-      and narration.about_clip_id is some(id)
-      and clip_ids.has(id)
-  })
-}
+data AffectedDraft is Json { episode: Episode, draft_id: Int, effect: format.Flat<Effect> }
 
 fn effect_on_draft(
   edit tx: Tx,
@@ -66,21 +51,9 @@ fn effect_on_draft(
   draft: Draft,
   withdrawal: Withdrawal,
 ) -> AffectedDraft? {
-  contents = drafts.contents(edit tx, staff, draft.id)
-  before = contents.as_of(withdrawal.id - 1)
-  clip_ids = before.clips_that_play(withdrawal)
-  if clip_ids.is_empty() { return none }
-
-  after = contents.as_of(withdrawal.id)
-  AffectedDraft {
-    episode: episodes.find(edit tx, staff, draft.episode_id),
-    draft_id: draft.id,
-    before_ms: before.running_ms,
-    after_ms: after.running_ms,
-    orphaned_narration: narration_about(after, clip_ids, :orphaned),
-    narration_to_review: narration_about(after, clip_ids, :clip_shortened),
-    clip_ids,
-  }
+  effect = try drafts.contents(edit tx, staff, draft.id).effect_of(withdrawal)
+  episode = episodes.find(edit tx, staff, draft.episode_id)
+  AffectedDraft { episode, draft_id: draft.id, effect: format.Flat(effect) }
 }
 
 fn list_affected_drafts(

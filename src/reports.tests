@@ -32,11 +32,13 @@ test "a report has each draft's new running time, and the narration that lost it
       AffectedDraft {
         episode: Episode { id: episode, title: "The mill" },
         draft_id: draft,
-        clip_ids: [long, short],
-        before_ms: 47_500,
-        after_ms: 29_000,
-        orphaned_narration: [5],
-        narration_to_review: [4],
+        effect: format.Flat(Effect {
+          clip_ids: [long, short],
+          before_ms: 47_500,
+          after_ms: 29_000,
+          orphaned_narration: [5],
+          narration_to_review: [4],
+        }),
       },
     ]
     expect producer().get("/withdrawals/4/drafts").status() == 404
@@ -119,7 +121,9 @@ test "reports count the withdrawals from all of a draft's tapes, and name only t
     _ = ann.withdraw(tapes[0], 0, 3000)
     _ = ann.withdraw(tapes[1], 3000, 9500)
 
-    reports = [1, 2, 3].flat_map(withdrawal => affected_drafts(withdrawal).items)
+    reports = [1, 2, 3]
+      .flat_map(withdrawal => affected_drafts(withdrawal).items)
+      .map(each => each.effect.value)
     expect reports.map(each => (each.before_ms, each.after_ms))
       == [(22_000, 18_000), (18_000, 15_000), (15_000, 9000)]
     expect reports.map(each => each.clip_ids) == [[clips[1]], [clips[0]], [clips[1]]]

@@ -25,7 +25,7 @@ pub Slot is Json
 pub data RunningOrder { running_ms: Int, slots: List<Slot> }
 
 // This adds up the pieces themselves, and doesn't trust the length beside them.
-spec fn played_ms(slot: Slot) -> Int {
+pub spec fn played_ms(slot: Slot) -> Int {
   match slot.content {
     :clip(clip) => clip.pieces.sum(piece => piece.end_ms - piece.start_ms)
     :narration(narration) => narration.length_ms
@@ -51,7 +51,7 @@ spec fn Standing.is_true_of(self, about: Clip?, withdrawals: [Withdrawal]) -> Bo
 }
 
 // Not one unbroken second of it is left.
-spec fn is_gone(clip: Clip, withdrawals: [Withdrawal]) -> Bool {
+pub spec fn is_gone(clip: Clip, withdrawals: [Withdrawal]) -> Bool {
   every usable: Span {
     not (usable.is_inside(clip.span)
       and usable.end_ms - usable.start_ms >= 1000

@@ -47,6 +47,28 @@ pub spec fn are_in_order(spans: [Span]) -> Bool {
   every i in 1..spans.size { spans[i - 1].end_ms < spans[i].start_ms }
 }
 
+pub spec fn fit_in(parts: [Span], wholes: [Span]) -> Bool {
+  every part in parts {
+    any whole in wholes { part.is_inside(whole) }
+  }
+}
+
+// There's only one way to list the same stretches of tape in order.
+pub proof fn are_the_same(a: [Span], b: [Span]) {
+  require are_in_order(a), are_in_order(b), fit_in(a, b), fit_in(b, a)
+  claim a == b
+
+  prove every i in 0..a.size {
+    every j in i + 1..a.size { a[i].end_ms < a[j].start_ms }
+  }
+
+  prove every i in 0..b.size {
+    every j in i + 1..b.size { b[i].end_ms < b[j].start_ms }
+  }
+
+  if a.size > 0 and b.size > 0 { are_the_same(a[..a.size - 1], b[..b.size - 1]) }
+}
+
 // Returns the parts of this span that no hole covers. The holes may overlap, and be in any order.
 pub fn Span.without(self, holes: [Span]) -> List<Span> {
   claim every part in result { part.is_inside(self) and part.avoids(holes) }
