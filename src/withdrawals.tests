@@ -53,6 +53,22 @@ test "nobody withdraws another's words, not even the producer" {
   })
 }
 
+test "a passage crosses a pause of 10 s and no more, whoever speaks then on another tape" {
+  with_server(() => {
+    (ann, bo, tape, other_tape) = (add_person("Ann"), add_person("Bo"), add_tape(), add_tape())
+    _ = log_lines(tape, [
+      said(ann, 0, 1000, "a"),
+      said(ann, 11_000, 12_000, "b"),
+      said(ann, 22_001, 23_000, "c"),
+    ])
+    _ = log_lines(other_tape, [said(bo, 0, 12_000, "d"), said(ann, 12_000, 23_000, "e")])
+    expect ann.withdraw(tape, 11_000, 23_000).text_at("code") == "not_your_words"
+    expect bo.withdraw(tape, 0, 1000).text_at("code") == "not_your_words"
+    expect ann.withdraw(tape, 999, 11_001).status() == 200
+    expect stored_words() == ["c", "d", "e"]
+  })
+}
+
 test "withdrawn words can't be logged again, but what's left of their line can" {
   with_server(() => {
     (ann, tape) = (add_person("Ann"), add_tape())
