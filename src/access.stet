@@ -127,7 +127,11 @@ pub fn withdrawals(staff: Staff<Text>) -> sql.Rows<Withdrawals> {
   Withdrawals.whole().for_staff(staff).read_only()
 }
 
-pub fn own_withdrawals(speaker: SignedIn<Text>) -> sql.Writable<Withdrawals> {
+pub fn own_withdrawals(speaker: SignedIn<Text>) -> sql.Rows<Withdrawals> {
+  Withdrawals.readable(speaker.owner())
+}
+
+pub fn writable_withdrawals(speaker: SignedIn<Text>) -> sql.Writable<Withdrawals> {
   Withdrawals.writable(speaker.owner())
 }
 

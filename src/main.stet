@@ -15,10 +15,24 @@ import ./clips
 import ./database
 import ./drafts
 import ./episodes
+import ./ownership
 import ./reports
 import ./tapes
 import ./transcripts
 import ./withdrawals
+
+// No route withdraws a passage unless it's the speaker's own, by the lines that the same
+// transaction has read.
+claim before withdrawals.save(_, speaker, tape_id, passage) inside db.change {
+  any access.turns_during(_, tape_read, span_read) returned turns {
+    tape_read == tape_id
+      and span_read == passage
+      and ownership.belongs_to(access.account_id(speaker), passage, turns)
+  }
+}
+
+claim never uses access.writable_withdrawals except [withdrawals.save]
+claim never uses access.erase_own_words except [withdrawals.save]
 
 fn add_routes(edit router: http.Router<Text>) {
   accounts.add_routes(edit router)

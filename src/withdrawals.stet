@@ -29,10 +29,40 @@ data Passage is Json { tape_id: Int, span: Span }
 const max_free_form_withdrawals = 1000
 
 fn withdraw(speaker: SignedIn<Text>, edit tx: Tx, passage: Passage) -> Withdrawal {
+  // What's saved is what was asked for.
+  claim before save(_, by, tape_id, span) {
+    identical(by, speaker) and tape_id == passage.tape_id and span == passage.span
+  }
+
+  // A success was saved just now, unless one of the speaker's withdrawals already covers it.
+  claim if succeeds {
+    save returned _ or any own_on_tape(_, _, tape_id) returned earlier {
+      tape_id == passage.tape_id and any each in earlier { passage.span.is_inside(each.span) }
+    }
+  }
+
+  // Nothing is refused unread. A speaker's own passage is then saved, until they reach the quota,
+  // and a whole line of theirs always is.
+  claim if fails { own_on_tape failed _ or access.turns_during called }
+  claim before access.turns_during(_, tape_id, span) {
+    tape_id == passage.tape_id and span == passage.span
+  }
+
+  claim after access.turns_during(_, _, _) returned turns {
+    if turns.has(Turn { speaker_id: access.account_id(speaker), span: passage.span }) {
+      save called
+    }
+  }
+
+  claim if any own_on_tape(_, _, _) returned earlier { earlier.size < 1000 } {
+    after access.turns_during(_, _, _) returned turns {
+      if ownership.belongs_to(access.account_id(speaker), passage.span, turns) { save called }
+    }
+  }
+
   Passage { tape_id, span } = passage
   speaker_id = access.account_id(speaker)
-  own = access.own_withdrawals(speaker)
-  earlier = tx.all<Withdrawal>("select * from {own} where tape_id = {tape_id} order by id")
+  earlier = own_on_tape(edit tx, speaker, tape_id)
   if earlier.first_where(each => each.span.contains(span)) is some(same) { return same }
 
   turns = access.turns_during(edit tx, tape_id, span)
@@ -47,10 +77,20 @@ fn withdraw(speaker: SignedIn<Text>, edit tx: Tx, passage: Passage) -> Withdrawa
     )
   }
 
+  save(edit tx, speaker, tape_id, span)
+}
+
+fn own_on_tape(edit tx: Tx, speaker: SignedIn<Text>, tape_id: Int) -> List<Withdrawal> {
+  own = access.own_withdrawals(speaker)
+  tx.all<Withdrawal>("select * from {own} where tape_id = {tape_id} order by id")
+}
+
+// The claims in main.stet say when this may be called.
+fn save(edit tx: Tx, speaker: SignedIn<Text>, tape_id: Int, span: Span) -> Withdrawal {
   tx.execute(access.erase_own_words(speaker, tape_id, span))
   id = access.last_withdrawal_id(edit tx) + 1
   row.required(tx.execute_one<Withdrawal>("""
-    insert into {own} (id, tape_id, start_ms, end_ms)
+    insert into {access.writable_withdrawals(speaker)} (id, tape_id, start_ms, end_ms)
     values ({id}, {tape_id}, {span.start_ms}, {span.end_ms}) returning *
     """))
 }
