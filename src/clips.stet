@@ -27,10 +27,33 @@ pub fn by_id(edit tx: Tx, staff: Staff<Text>, ids: [Int]) -> Map<Int, Clip> {
   Map.of(found, clip => (clip.id, clip))
 }
 
+// A proof can't see what a statement returns, so the claims stop at this one.
+fn select_withdrawals(edit tx: Tx, staff: Staff<Text>, tape_ids: [Int]) -> List<Withdrawal> {
+  tx.all<Withdrawal>("select * from {access.withdrawals(staff)} where tape_id = any({tape_ids})")
+}
+
+// These are all the rows that the database gave, when it was asked about tapes that include this.
+pub spec fn were_read_for(withdrawals: [Withdrawal], tape_id: Int) -> Bool {
+  any select_withdrawals(_, _, tape_ids) returned rows {
+    tape_ids.has(tape_id) and withdrawals == rows
+  }
+}
+
 // Returns every withdrawal from these clips' tapes.
 pub fn withdrawals_from(edit tx: Tx, staff: Staff<Text>, clips: [Clip]) -> List<Withdrawal> {
-  tape_ids = Set.of(clips.map(clip => clip.tape_id)).keys()
-  tx.all<Withdrawal>("select * from {access.withdrawals(staff)} where tape_id = any({tape_ids})")
+  claim if succeeds {
+    every clip in clips { were_read_for(result, clip.tape_id) }
+  }
+
+  select_withdrawals(edit tx, staff, Set.of(clips.map(clip => clip.tape_id)).keys())
+}
+
+// The withdrawals from its tape were read, and none of them is heard in it.
+pub spec fn is_safe_to_play(clip: CutClip) -> Bool {
+  any select_withdrawals(_, _, tape_ids) returned rows {
+    tape_ids.has(clip.tape_id)
+      and every piece in clip.pieces { cutting.is_clear(clip.tape_id, piece, rows) }
+  }
 }
 
 data NewClip is Json { span: Span }
@@ -48,6 +71,10 @@ fn add_clip(producer: Producer, edit tx: Tx, id: Int, new: NewClip) -> Created<A
 }
 
 fn list_clips(staff: Staff<Text>, edit tx: Tx, id: Int, paging: Paging) -> Page<CutClip> {
+  claim if succeeds {
+    every clip in result.items { is_safe_to_play(clip) }
+  }
+
   tape = tapes.find(edit tx, staff, id)
   page = tx.page<Clip>(access.clips(staff).where("tape_id = {tape.id}"), "id", paging.page())
   withdrawn = withdrawals_from(edit tx, staff, page.items)
@@ -55,6 +82,8 @@ fn list_clips(staff: Staff<Text>, edit tx: Tx, id: Int, paging: Paging) -> Page<
 }
 
 fn show_clip(staff: Staff<Text>, edit tx: Tx, id: Int) -> CutClip {
+  claim if succeeds { is_safe_to_play(result) }
+
   clip = find(edit tx, staff, id)
   clip.cut(withdrawals_from(edit tx, staff, [clip]))
 }

@@ -119,6 +119,18 @@ pub fn find(edit tx: Tx, staff: Staff<Text>, id: Int) -> Draft {
 pub type Contents { items: List<Item>, withdrawals: List<Withdrawal> }
 
 pub fn contents(edit tx: Tx, staff: Staff<Text>, draft_id: Int) -> Contents {
+  // However many tapes the draft uses, none is left out.
+  claim if succeeds {
+    every item in result.items {
+      match item {
+        :clip(clip) => clips.were_read_for(result.withdrawals, clip.tape_id)
+        :narration(narration) => if narration.about is some(clip) {
+          clips.were_read_for(result.withdrawals, clip.tape_id)
+        }
+      }
+    }
+  }
+
   rows = tx.all<ItemRow>(
     "select * from {access.draft_items(staff)} where draft_id = {draft_id} order by position"
   )
@@ -168,6 +180,15 @@ fn Draft.summary(self, order: RunningOrder) -> Summary {
 }
 
 fn show_draft(staff: Staff<Text>, edit tx: Tx, id: Int) -> Summary {
+  // The reply plays nothing that's withdrawn, and its length is the sum of what it shows.
+  claim if succeeds {
+    result.items is some(slots)
+      and result.running_ms == slots.sum(running_order.played_ms)
+      and every slot in slots {
+        if slot.content is :clip(clip) { clips.is_safe_to_play(clip) }
+      }
+  }
+
   draft = find(edit tx, staff, id)
   order = contents(edit tx, staff, id).now()
   Summary { ..draft.summary(order), items: order.slots }
