@@ -65,6 +65,15 @@ fn NewItem.to_row(self, draft_id: Int, position: Int) -> ItemRow {
 }
 
 fn check_items(edit tx: Tx, staff: Staff<Text>, items: [NewItem]) {
+  // A report finds narration through the clips that were cut, so it would miss any about another.
+  claim if succeeds {
+    every item in items {
+      if item is :narration(narration) and narration.about_clip_id is some(id) {
+        any other in items { other is :clip(clip) and clip.clip_id == id }
+      }
+    }
+  }
+
   ids = items.filter_map(item => if item is :clip(clip) { clip.clip_id } else { none })
   used = clips.by_id(edit tx, staff, ids)
   var logged_ms = 0
@@ -76,7 +85,7 @@ fn check_items(edit tx: Tx, staff: Staff<Text>, items: [NewItem]) {
         logged_ms += clip.span.length_ms()
       }
       :narration(narration) => {
-        if narration.about_clip_id is some(id) and not used.has(id) {
+        if narration.about_clip_id is some(id) and not ids.has(id) {
           fail error.bad_request(
             "Narration is about a clip that the draft lacks.",
             code: "stray_narration",
@@ -92,6 +101,10 @@ fn check_items(edit tx: Tx, staff: Staff<Text>, items: [NewItem]) {
 }
 
 fn add_draft(producer: Producer, edit tx: Tx, id: Int, new: NewDraft) -> Created<Added> {
+  claim before NewItem.to_row(_, _, _) {
+    any check_items(_, _, checked) returned _ { checked == new.items }
+  }
+
   episode = episodes.find(edit tx, producer.staff, id)
   check_items(edit tx, producer.staff, new.items)
 
@@ -146,6 +159,19 @@ fn ItemRow.to_item(self, used: Map<Int, Clip>) -> Item {
   script = @script else return :clip(clip else panic("a check gives an item a clip or a script"))
   length_ms = @length_ms else panic("a check gives a script its length")
   :narration(Narration { script, length_ms, about: clip })
+}
+
+// An item reads back from its row as it was sent, so narration is still about the same clip.
+pub proof fn item_reads_back(sent: NewItem, draft_id: Int, position: Int, used: Map<Int, Clip>) {
+  claim if sent.to_row(draft_id, position).to_item(used) returns item {
+    match sent {
+      :clip(wanted) => item is :clip(clip) and used.get(wanted.clip_id) == some(clip)
+      :narration(said) => item is :narration(narration)
+        and narration.script == said.script
+        and narration.length_ms == said.length_ms
+        and narration.about == if said.about_clip_id is some(id) { used.get(id) } else { none }
+    }
+  }
 }
 
 pub fn Contents.now(self) -> RunningOrder { running_order.lay_out(@items, @withdrawals) }
