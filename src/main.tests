@@ -1,11 +1,12 @@
 // Compares the whole server with a plain model, in which a tape is a row of half seconds. The model
 // is written from SPEC.md and NOTES.md. It edits clips in place, where the server cuts on each
 // read.
-import json
+import json { Json }
+import server/db { Page }
 import server/scenarios { kill, move_clock, start }
 import ./studio {
-  add_episode, add_person, add_tape, arrange, log_clip, log_lines, narrate, play, producer, said,
-  test_keys, with_server, words_at,
+  Person, Times, add_episode, add_person, add_tape, arrange, log_clip, log_line, narrate, play,
+  producer, test_keys, with_server, words_at,
 }
 
 with scenarios
@@ -14,172 +15,326 @@ with Keys, keys.KeyChecks = test_keys()
 const tick_ms = 500
 const narration_ms = 700
 
+// Each of these has its position, counted from 1, as its id.
+type Tape = mill | dock
+type Episode = pilot | finale
+type Speaker = ann | bo
+
+fn Tape.id(self) -> Int { Int(self) + 1 }
+fn Episode.id(self) -> Int { Int(self) + 1 }
+
 type Tick = Int where 0 <= it < 16
-data Stretch { from: Tick, to: Tick }
+data Stretch { tape: Tape, from: Tick, to: Tick }
 fn Stretch.first(self) -> Int { min(@from, @to) }
-fn Stretch.end(self) -> Int { max(@from, @to) + 1 }
+fn Stretch.last(self) -> Int { max(@from, @to) }
+fn Stretch.start_ms(self) -> Int { @first() * tick_ms }
+fn Stretch.end_ms(self) -> Int { (@last() + 1) * tick_ms }
+fn Stretch.ticks(self) -> List<Int> { List.filled_by(@last() + 1 - @first(), i => @first() + i) }
 
-// Ann and Bo talk over each other at ticks 8 and 9. Ann pauses at tick 4, and tick 15 is silent.
-data ModelLine { speaker: Int, first: Int, end: Int, words: Text }
-
-const transcript: List<ModelLine> = [
-  ModelLine { speaker: 0, first: 0, end: 4, words: "one" },
-  ModelLine { speaker: 0, first: 5, end: 10, words: "two" },
-  ModelLine { speaker: 1, first: 8, end: 15, words: "three" },
-]
-
-fn speaks(speaker: Int, tick: Int) -> Bool {
-  transcript.any(line => line.speaker == speaker and line.first <= tick < line.end)
+fn Stretch.has(self, tape: Tape, tick: Int) -> Bool {
+  @tape == tape and @first() <= tick <= @last()
 }
 
-fn may_withdraw(speaker: Int, passage: Stretch) -> Bool {
-  for tick in passage.first()..passage.end() {
-    if speaks(1 - speaker, tick) and not speaks(speaker, tick) { return false }
+fn Stretch.meets(self, other: Stretch) -> Bool { @ticks().any(tick => other.has(@tape, tick)) }
+fn Stretch.is_in(self, other: Stretch) -> Bool { @ticks().all(tick => other.has(@tape, tick)) }
+
+fn on(tape: Tape, from: Tick, to: Tick) -> Stretch { Stretch { tape, from, to } }
+
+// ## Clips and drafts
+
+// `ticks` are those that it still plays.
+data ModelClip { id: Int, logged: Stretch, ticks: List<Int> }
+
+fn ModelClip.plays(self, passage: Stretch) -> Bool {
+  @ticks.any(tick => passage.has(@logged.tape, tick))
+}
+
+fn ModelClip.standing(self) -> Text {
+  if @ticks.is_empty() { return "orphaned" }
+  if @ticks == @logged.ticks() { "intact" } else { "clip_shortened" }
+}
+
+// A draft is some clips, each introduced by narration.
+data ModelDraft { id: Int, episode: Episode, clips: List<ModelClip> }
+
+fn ModelDraft.running_ms(self) -> Int {
+  @clips.sum(clip => narration_ms + clip.ticks.size * tick_ms)
+}
+
+fn ModelDraft.clips_playing(self, passage: Stretch) -> List<Int> {
+  @clips.filter(clip => clip.plays(passage)).map(clip => clip.id)
+}
+
+// Returns the positions of the narration that introduces the chosen clips.
+fn ModelDraft.narration_of(self, is_chosen: fn(ModelClip) -> Bool) -> List<Int> {
+  var positions = List<Int>()
+  for at, clip in @clips {
+    if is_chosen(clip) { positions.push(2 * at) }
   }
 
-  speaks(speaker, passage.first()) and speaks(speaker, passage.end() - 1)
-}
-
-// A draft is some clips, each introduced by narration. A clip is the ticks that it still plays.
-data ModelDraft { clips: List<List<Int>> }
-
-fn ModelDraft.running_ms(self) -> Int { @clips.sum(ticks => narration_ms + ticks.size * tick_ms) }
-
-fn ModelDraft.plays(self, passage: Stretch) -> Bool {
-  @clips.any(ticks => ticks.any(tick => passage.first() <= tick < passage.end()))
+  positions
 }
 
 fn ModelDraft.remove(edit self, passage: Stretch) {
-  for edit ticks in @clips {
-    left = ticks.filter(tick => tick < passage.first() or tick >= passage.end())
-    ticks = left.filter(tick => left.has(tick - 1) or left.has(tick + 1))
+  for edit clip in @clips {
+    left = clip.ticks.filter(tick => not passage.has(clip.logged.tape, tick))
+    clip.ticks = left.filter(tick => left.has(tick - 1) or left.has(tick + 1))
   }
 }
 
-fn expect_draft(id: Int, model: ModelDraft) {
-  shown = json.parse(producer().get("/drafts/{id}").body)
-  expect shown.at("running_ms").int() == model.running_ms()
-  for at, ticks in model.clips {
+// ## What the server should send
+// These aren't the server's own types, so they also hold its JSON to the names in README.md.
+
+data Named is Json { id: Int }
+data Listed is Json { id: Int, running_ms: Int, orphaned_narration: List<Int> }
+
+data DraftReport is Json {
+  episode: Named,
+  draft_id: Int,
+  clip_ids: List<Int>,
+  before_ms: Int,
+  after_ms: Int,
+  orphaned_narration: List<Int>,
+  narration_to_review: List<Int>,
+}
+
+data AiringReport is Json { episode: Named, draft_id: Int, airing_id: Int, clip_ids: List<Int> }
+
+fn oldest_first<T: Json + Owned + Copy>(path: Str) -> List<T> {
+  json.decode<Page<T>>(producer().get(path).body).items.reversed()
+}
+
+fn ModelDraft.listed(self) -> Listed {
+  orphaned_narration = @narration_of(clip => clip.ticks.is_empty())
+  Listed { id: @id, running_ms: @running_ms(), orphaned_narration }
+}
+
+fn ModelDraft.report_since(self, before: ModelDraft) -> DraftReport {
+  cut = @clips.filter(clip => not before.clips.has(clip))
+  DraftReport {
+    episode: Named { id: @episode.id() },
+    draft_id: @id,
+    clip_ids: cut.map(clip => clip.id),
+    before_ms: before.running_ms(),
+    after_ms: @running_ms(),
+    orphaned_narration: @narration_of(clip => cut.has(clip) and clip.ticks.is_empty()),
+    narration_to_review: @narration_of(clip => cut.has(clip) and not clip.ticks.is_empty()),
+  }
+}
+
+fn expect_draft(model: ModelDraft) {
+  body = producer().get("/drafts/{model.id}").body
+  expect json.decode<Listed>(body) == model.listed()
+
+  shown = json.parse(body)
+  var at_ms = 0
+  for at, clip in model.clips {
+    (intro, slot) = (shown.at("items").item(2 * at), shown.at("items").item(2 * at + 1))
+    expect intro.at("at_ms").int() == at_ms and slot.at("at_ms").int() == at_ms + narration_ms
+    expect intro.at("content").at("about_clip_id").int() == clip.id
+    expect intro.at("content").at("standing").text() == clip.standing()
+    expect slot.at("content").at("clip_id").int() == clip.id
+    expect slot.at("content").at("tape_id").int() == clip.logged.tape.id()
+
     var played = List<Int>()
-    for piece in shown.at("items").item(2 * at + 1).at("content").at("pieces").items() {
-      for ms in piece.at("start_ms").int()..piece.at("end_ms").int() by tick_ms {
-        played.push(ms / tick_ms)
-      }
+    for piece in slot.at("content").at("pieces").decode<List<Times>>() {
+      for ms in piece.start_ms..piece.end_ms by tick_ms { played.push(ms / tick_ms) }
     }
 
-    standing = shown.at("items").item(2 * at).at("content").at("standing").text()
-    expect played == ticks and (standing == "orphaned") == ticks.is_empty()
+    expect played == clip.ticks
+    at_ms += narration_ms + clip.ticks.size * tick_ms
   }
 }
 
-// Returns some fields of each item in a report, from the oldest item on.
-fn reported(path: Str, fields: [Str]) -> List<List<Int>> {
-  var items = List<List<Int>>()
-  page = json.parse(producer().get(path).body)
-  for item in page.at("items").items() { items.push(fields.map(field => item.at(field).int())) }
-  items.reversed()
+// ## The production
+
+// Its words are "-" once they're erased.
+data ModelLine { speaker: Speaker, stretch: Stretch, words: Text }
+
+data ModelWithdrawal { speaker: Speaker, passage: Stretch, drafts: List<DraftReport> }
+
+// Each method does the same to the server and to the model.
+type Model {
+  people: List<Person>,
+  lines: List<ModelLine> = [],
+  withdrawn: List<ModelWithdrawal> = [],
+  drafts: List<ModelDraft> = [],
+  aired: List<ModelDraft> = [],
 }
 
+fn Model.speaks(self, speaker: Speaker, tape: Tape, tick: Int) -> Bool {
+  @lines.any(line => line.speaker == speaker and line.stretch.has(tape, tick))
+}
+
+// These tapes are too short for a pause that's too long.
+fn Model.may_withdraw(self, speaker: Speaker, passage: Stretch) -> Bool {
+  for tick in passage.ticks() {
+    is_heard = Speaker.all.any(anyone => @speaks(anyone, passage.tape, tick))
+    if is_heard and not @speaks(speaker, passage.tape, tick) { return false }
+  }
+
+  @speaks(speaker, passage.tape, passage.first()) and @speaks(speaker, passage.tape, passage.last())
+}
+
+fn Model.log(edit self, speaker: Speaker, stretch: Stretch) {
+  words = "line {@lines.size + 1}"
+  log_line(stretch.tape.id(), @people[Int(speaker)], stretch.start_ms(), stretch.end_ms(), words)
+  @lines.push(ModelLine { speaker, stretch, words })
+}
+
+fn Model.arrange(edit self, episode: Episode, cuts: [Stretch]) {
+  clips = cuts.map(logged => ModelClip {
+    id: log_clip(logged.tape.id(), logged.start_ms(), logged.end_ms()),
+    logged,
+    ticks: logged.ticks(),
+  })
+
+  items = clips.flat_map(clip => [narrate(narration_ms, clip.id), play(clip.id)])
+  var draft = ModelDraft { id: arrange(episode.id(), items), episode, clips }
+  for each in @withdrawn { draft.remove(each.passage) }
+  @drafts.push(draft)
+}
+
+fn Model.air_latest(edit self) {
+  draft = @drafts.last() else return
+  expect producer().post("/drafts/{draft.id}/airings", `{}`).status() == 201
+  @aired.push(draft)
+}
+
+fn Model.withdraw(edit self, speaker: Speaker, passage: Stretch) {
+  reply = @people[Int(speaker)].withdraw(passage.tape.id(), passage.start_ms(), passage.end_ms())
+  earlier = @withdrawn.find_where(each => each.speaker == speaker and passage.is_in(each.passage))
+  if earlier is some(at) {
+    expect reply.status() == 200 and reply.int_at("id") == at + 1
+    return
+  }
+
+  if not @may_withdraw(speaker, passage) {
+    expect reply.status() == 403
+    return
+  }
+
+  expect reply.status() == 200 and reply.int_at("id") == @withdrawn.size + 1
+  for edit line in @lines {
+    if line.speaker == speaker and line.stretch.meets(passage) { line.words = "-" }
+  }
+
+  var drafts = List<DraftReport>()
+  for edit draft in @drafts {
+    before = copy draft
+    draft.remove(passage)
+    if draft != before { drafts.push(draft.report_since(before)) }
+  }
+
+  @withdrawn.push(ModelWithdrawal { speaker, passage, drafts })
+  @expect_reports(@withdrawn.size)
+}
+
+fn Model.expect_reports(self, id: Int) {
+  withdrawal = @withdrawn[id - 1]
+  var heard = List<AiringReport>()
+  for at, draft in @aired {
+    (episode, clip_ids) =
+      (Named { id: draft.episode.id() }, draft.clips_playing(withdrawal.passage))
+    if clip_ids.is_empty() { continue }
+    heard.push(AiringReport { episode, draft_id: draft.id, airing_id: at + 1, clip_ids })
+  }
+
+  expect oldest_first<DraftReport>("/withdrawals/{id}/drafts") == withdrawal.drafts
+  expect oldest_first<AiringReport>("/withdrawals/{id}/airings") == heard
+}
+
+fn Model.words(self, is_chosen: fn(ModelLine) -> Bool) -> List<Text> {
+  @lines.filter(is_chosen)
+    .sorted_by(line => (line.stretch.tape.id(), line.stretch.first()))
+    .map(line => copy line.words)
+}
+
+fn Model.expect_transcripts_and_drafts(self) {
+  for tape in Tape.all {
+    expect words_at(producer(), "/tapes/{tape.id()}/lines")
+      == @words(line => line.stretch.tape == tape)
+  }
+
+  for draft in @drafts { expect_draft(draft) }
+}
+
+// Nothing that has happened since a withdrawal may have changed its report of drafts.
+fn Model.expect_lists(self) {
+  for id in 1..=@withdrawn.size { @expect_reports(id) }
+  for episode in Episode.all {
+    expect oldest_first<Listed>("/episodes/{episode.id()}/drafts")
+      == @drafts.filter(draft => draft.episode == episode).map(draft => draft.listed())
+  }
+}
+
+// ## The comparison
+
 type Cut = Stretch where it.from != it.to
-type Action = arrange(Cut, Cut) | withdraw(Bool, Stretch) | air_latest | crash
+type Action = arrange(Episode, Cut, Cut) | withdraw(Speaker, Stretch) | air_latest | crash
 type Actions = List<Action> where it.size <= 12
+
+// At the mill, Ann and Bo talk over each other at ticks 8 and 9. Ann pauses at tick 4, and tick 15
+// is silent. At the dock, Bo speaks first.
+const transcript: List<(Speaker, Stretch)> = [
+  (:ann, on(:mill, 0, 3)),
+  (:ann, on(:mill, 5, 9)),
+  (:bo, on(:mill, 8, 14)),
+  (:bo, on(:dock, 0, 6)),
+  (:ann, on(:dock, 7, 15)),
+]
 
 fn compare(actions: [Action]) {
   with_server(() => {
-    (speakers, tape, episode) = ([add_person("Ann"), add_person("Bo")], add_tape(), add_episode())
-    _ = log_lines(tape, transcript.map(line => {
-      said(speakers[line.speaker], line.first * tick_ms, line.end * tick_ms, line.words)
-    }))
+    var model = Model { people: Speaker.all.map(speaker => add_person(speaker.name)) }
+    for tape in Tape.all { expect add_tape() == tape.id() }
+    for episode in Episode.all { expect add_episode() == episode.id() }
+    for (speaker, stretch) in transcript { model.log(speaker, stretch) }
 
-    var words = transcript.map(line => copy line.words), withdrawn = List<(Int, Stretch)>()
-    var drafts = List<ModelDraft>(), aired = List<ModelDraft>()
     for action in actions {
       move_clock(1s)
       match action {
-        :arrange(one, other) => {
-          cuts = [one, other]
-          clips = cuts.map(cut => log_clip(tape, cut.first() * tick_ms, cut.end() * tick_ms))
-          _ = arrange(episode, clips.flat_map(clip => [narrate(narration_ms, clip), play(clip)]))
-          var draft = ModelDraft {
-            clips: cuts.map(cut => List.filled_by(cut.end() - cut.first(), i => cut.first() + i)),
-          }
-
-          for (_, passage) in withdrawn { draft.remove(passage) }
-          drafts.push(draft)
-        }
-        :air_latest => if drafts.last() is some(draft) {
-          expect producer().post("/drafts/{drafts.size}/airings", `{}`).status() == 201
-          aired.push(draft)
-        }
-        :withdraw(is_bo, passage) => {
-          speaker = if is_bo { 1 } else { 0 }
-          reply =
-            speakers[speaker].withdraw(tape, passage.first() * tick_ms, passage.end() * tick_ms)
-          earlier = withdrawn.find_where(((owner, covered)) => {
-            owner == speaker
-              and covered.first() <= passage.first()
-              and passage.end() <= covered.end()
-          })
-
-          if earlier is some(at) {
-            expect reply.status() == 200 and reply.int_at("id") == at + 1
-          } else if not may_withdraw(speaker, passage) {
-            expect reply.status() == 403
-          } else {
-            withdrawn.push((speaker, passage))
-            expect reply.status() == 200 and reply.int_at("id") == withdrawn.size
-            expect_reports(withdrawn.size, passage, drafts, aired)
-            for edit draft in drafts { draft.remove(passage) }
-            for at, line in transcript {
-              is_touched = line.first < passage.end() and passage.first() < line.end
-              if line.speaker == speaker and is_touched { words[at] = "-" }
-            }
-          }
-        }
+        :arrange(episode, one, other) => model.arrange(episode, [one, other])
+        :air_latest => model.air_latest()
+        :withdraw(speaker, passage) => model.withdraw(speaker, passage)
         :crash => {
           kill()
           start([])
         }
       }
 
-      expect words_at(producer(), "/tapes/{tape}/lines") == words
-      for at, draft in drafts { expect_draft(at + 1, draft) }
+      model.expect_transcripts_and_drafts()
     }
+
+    model.expect_lists()
   })
 }
 
-// The model's drafts are as they were before the withdrawal.
-fn expect_reports(id: Int, passage: Stretch, drafts: [ModelDraft], aired: [ModelDraft]) {
-  var changed = List<List<Int>>(), heard = List<List<Int>>()
-  for at, before in drafts {
-    var after = copy before
-    after.remove(passage)
-    if after != before {
-      changed.push([at + 1, before.running_ms(), after.running_ms()])
-    }
-  }
+// Generated actions seldom begin with drafts on air, so every run is given two.
+const opening: List<Action> = [
+  :arrange(:pilot, on(:mill, 0, 15), on(:mill, 6, 9)),
+  :air_latest,
+  :arrange(:finale, on(:dock, 0, 9), on(:mill, 0, 9)),
+  :air_latest,
+]
 
-  for at, broadcast in aired {
-    if broadcast.plays(passage) { heard.push([at + 1]) }
-  }
-
-  expect reported("/withdrawals/{id}/drafts", ["draft_id", "before_ms", "after_ms"]) == changed
-  expect reported("/withdrawals/{id}/airings", ["airing_id"]) == heard
-}
-
-// Generated actions seldom begin with a draft on air, so every run is given one.
 test "the server agrees with a plain model" (actions: Actions) {
   set_time_limit(5m)
-  opening: List<Action> = [
-    :arrange(Stretch { from: 0, to: 15 }, Stretch { from: 6, to: 9 }),
-    :air_latest,
-  ]
   compare(opening + actions)
 }
 
 test "a passage that's already withdrawn isn't refused for ending in a pause" {
-  compare([
-    :withdraw(false, Stretch { from: 0, to: 5 }),
-    :withdraw(false, Stretch { from: 0, to: 4 }),
-  ])
+  compare([:withdraw(:ann, on(:mill, 0, 5)), :withdraw(:ann, on(:mill, 0, 4))])
+}
+
+test "the model agrees on narration that's shortened, and then orphaned, on each tape" {
+  compare(
+    opening + [
+      :withdraw(:bo, on(:mill, 9, 12)),
+      :withdraw(:bo, on(:dock, 1, 6)),
+      :air_latest,
+      :withdraw(:ann, on(:mill, 7, 7)),
+      :withdraw(:ann, on(:dock, 8, 8)),
+    ]
+  )
 }
