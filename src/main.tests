@@ -5,8 +5,8 @@ import json { Json }
 import server/db { Page }
 import server/scenarios { kill, move_clock, start }
 import ./studio {
-  Person, Times, add_episode, add_person, add_tape, arrange, log_clip, log_line, narrate, play,
-  producer, test_keys, with_server, words_at,
+  Person, Times, add_episode, add_person, add_tape, arrange, log_clip, log_lines, narrate, play,
+  said, producer, test_keys, with_server, words_at,
 }
 
 with scenarios
@@ -149,14 +149,15 @@ fn expect_draft(model: ModelDraft) {
 // ## The production
 
 // Its words are "-" once they're erased.
-data ModelLine { speaker: Speaker, stretch: Stretch, words: Text }
+data ModelLine { id: Int, speaker: Speaker, stretch: Stretch, words: Text }
 
-data ModelWithdrawal { speaker: Speaker, passage: Stretch, drafts: List<DraftReport> }
+data ModelWithdrawal { speaker: Speaker, passage: Stretch, at: Moment, drafts: List<DraftReport> }
 
 // Each method does the same to the server and to the model.
 type Model {
   people: List<Person>,
   lines: List<ModelLine> = [],
+  batches_sent: Int = 0,
   withdrawn: List<ModelWithdrawal> = [],
   drafts: List<ModelDraft> = [],
   aired: List<ModelDraft> = [],
@@ -177,9 +178,35 @@ fn Model.may_withdraw(self, speaker: Speaker, passage: Stretch) -> Bool {
 }
 
 fn Model.log(edit self, speaker: Speaker, stretch: Stretch) {
-  words = "line {@lines.size + 1}"
-  log_line(stretch.tape.id(), @people[Int(speaker)], stretch.start_ms(), stretch.end_ms(), words)
-  @lines.push(ModelLine { speaker, stretch, words })
+  @batches_sent += 1
+  words = "line {@batches_sent}"
+  line = said(@people[Int(speaker)], stretch.start_ms(), stretch.end_ms(), words)
+  reply = log_lines(stretch.tape.id(), [line])
+  if @withdrawn.any(each => each.speaker == speaker and each.passage.meets(stretch)) {
+    expect reply.status() == 409
+    return
+  }
+
+  expect reply.status() == 201
+  listed = json.parse(producer().get("/tapes/{stretch.tape.id()}/lines").body)
+  for each in listed.at("items").items() {
+    if each.at("words").opt_text() == some(words) {
+      @lines.push(ModelLine { id: each.at("id").int(), speaker, stretch, words })
+      return
+    }
+  }
+
+  panic("{words} was accepted, but isn't listed")
+}
+
+// A generated number picks one of the things that there are, counting back from the latest.
+type Pick = Int where 0 <= it < 8
+fn position(pick: Pick, count: Int) -> Int { count - 1 - pick % count }
+
+fn Model.delete_line(edit self, pick: Pick) {
+  if @lines.is_empty() { return }
+  line = @lines.remove(position(pick, @lines.size))
+  expect producer().delete("/lines/{line.id}").status() == 204
 }
 
 fn Model.arrange(edit self, episode: Episode, cuts: [Stretch]) {
@@ -195,17 +222,37 @@ fn Model.arrange(edit self, episode: Episode, cuts: [Stretch]) {
   @drafts.push(draft)
 }
 
-fn Model.air_latest(edit self) {
-  draft = @drafts.last() else return
+fn Model.air(edit self, pick: Pick) {
+  draft = @drafts[position(pick, @drafts.size)]
   expect producer().post("/drafts/{draft.id}/airings", `{}`).status() == 201
   @aired.push(draft)
+}
+
+// Records a broadcast that took place just before one of the withdrawals.
+fn Model.air_earlier(edit self, pick: Pick, missed: Pick) {
+  if @withdrawn.is_empty() { return }
+  first_missed = position(missed, @withdrawn.size)
+  var draft = copy @drafts[position(pick, @drafts.size)]
+  for edit clip in draft.clips { clip.ticks = clip.logged.ticks() }
+  for each in @withdrawn[..first_missed] { draft.remove(each.passage) }
+
+  body = json.object().put("aired_at", @withdrawn[first_missed].at - 100ms).finish()
+  expect producer().post("/drafts/{draft.id}/airings", body).status() == 201
+  @aired.push(draft)
+}
+
+// Generated passages are often refused, and a whole line never is.
+fn Model.withdraw_line(edit self, pick: Pick) {
+  if @lines.is_empty() { return }
+  line = @lines[position(pick, @lines.size)]
+  @withdraw(line.speaker, line.stretch)
 }
 
 fn Model.withdraw(edit self, speaker: Speaker, passage: Stretch) {
   reply = @people[Int(speaker)].withdraw(passage.tape.id(), passage.start_ms(), passage.end_ms())
   earlier = @withdrawn.find_where(each => each.speaker == speaker and passage.is_in(each.passage))
-  if earlier is some(at) {
-    expect reply.status() == 200 and reply.int_at("id") == at + 1
+  if earlier is some(same) {
+    expect reply.status() == 200 and reply.int_at("id") == same + 1
     return
   }
 
@@ -226,7 +273,8 @@ fn Model.withdraw(edit self, speaker: Speaker, passage: Stretch) {
     if draft != before { drafts.push(draft.report_since(before)) }
   }
 
-  @withdrawn.push(ModelWithdrawal { speaker, passage, drafts })
+  at = json.parse(reply.body).at("withdrawn_at").decode<Moment>()
+  @withdrawn.push(ModelWithdrawal { speaker, passage, at, drafts })
   @expect_reports(@withdrawn.size)
 }
 
@@ -262,6 +310,11 @@ fn Model.expect_transcripts_and_drafts(self) {
 // Nothing that has happened since a withdrawal may have changed its report of drafts.
 fn Model.expect_lists(self) {
   for id in 1..=@withdrawn.size { @expect_reports(id) }
+  for speaker in Speaker.all {
+    expect words_at(@people[Int(speaker)].client, "/my/lines")
+      == @words(line => line.speaker == speaker)
+  }
+
   for episode in Episode.all {
     expect oldest_first<Listed>("/episodes/{episode.id()}/drafts")
       == @drafts.filter(draft => draft.episode == episode).map(draft => draft.listed())
@@ -271,8 +324,18 @@ fn Model.expect_lists(self) {
 // ## The comparison
 
 type Cut = Stretch where it.from != it.to
-type Action = arrange(Episode, Cut, Cut) | withdraw(Speaker, Stretch) | air_latest | crash
-type Actions = List<Action> where it.size <= 12
+
+type Action =
+  | log(Speaker, Stretch)
+  | delete_line(Pick)
+  | arrange(Episode, Cut, Cut)
+  | air(Pick)
+  | air_earlier(Pick, Pick)
+  | withdraw(Speaker, Stretch)
+  | withdraw_line(Pick)
+  | crash
+
+type Actions = List<Action> where it.size <= 20
 
 // At the mill, Ann and Bo talk over each other at ticks 8 and 9. Ann pauses at tick 4, and tick 15
 // is silent. At the dock, Bo speaks first.
@@ -295,7 +358,11 @@ fn compare(actions: [Action]) {
       move_clock(1s)
       match action {
         :arrange(episode, one, other) => model.arrange(episode, [one, other])
-        :air_latest => model.air_latest()
+        :air(pick) => model.air(pick)
+        :air_earlier(pick, missed) => model.air_earlier(pick, missed)
+        :log(speaker, stretch) => model.log(speaker, stretch)
+        :delete_line(pick) => model.delete_line(pick)
+        :withdraw_line(pick) => model.withdraw_line(pick)
         :withdraw(speaker, passage) => model.withdraw(speaker, passage)
         :crash => {
           kill()
@@ -313,9 +380,9 @@ fn compare(actions: [Action]) {
 // Generated actions seldom begin with drafts on air, so every run is given two.
 const opening: List<Action> = [
   :arrange(:pilot, on(:mill, 0, 15), on(:mill, 6, 9)),
-  :air_latest,
+  :air(0),
   :arrange(:finale, on(:dock, 0, 9), on(:mill, 0, 9)),
-  :air_latest,
+  :air(0),
 ]
 
 test "the server agrees with a plain model" (actions: Actions) {
@@ -332,9 +399,43 @@ test "the model agrees on narration that's shortened, and then orphaned, on each
     opening + [
       :withdraw(:bo, on(:mill, 9, 12)),
       :withdraw(:bo, on(:dock, 1, 6)),
-      :air_latest,
+      :air(0),
       :withdraw(:ann, on(:mill, 7, 7)),
       :withdraw(:ann, on(:dock, 8, 8)),
+    ]
+  )
+}
+
+test "the model agrees on lines that are logged and deleted after a withdrawal" {
+  compare(
+    opening + [
+      :withdraw(:ann, on(:mill, 2, 6)),
+      :log(:ann, on(:mill, 6, 7)),  // This is refused, but not on another tape, or for Bo.
+      :log(:ann, on(:dock, 6, 7)),
+      :log(:bo, on(:mill, 4, 4)),
+      :log(:ann, on(:mill, 7, 9)),
+      :withdraw(:ann, on(:mill, 0, 5)),  // Bo now has the pause to himself.
+      :withdraw(:bo, on(:mill, 4, 4)),
+      :delete_line(6),  // Her erased line goes, and its passage stays withdrawn.
+      :log(:ann, on(:mill, 5, 5)),
+      :withdraw_line(0),
+      :delete_line(5),  // Bo's long line goes, so it's no longer his to withdraw.
+      :withdraw(:bo, on(:mill, 10, 14)),
+    ]
+  )
+}
+
+test "the model agrees on broadcasts that are recorded late, between withdrawals" {
+  compare(
+    opening + [
+      :withdraw(:ann, on(:mill, 1, 3)),
+      :withdraw(:bo, on(:dock, 0, 2)),
+      :withdraw(:ann, on(:mill, 0, 0)),  // This fragment only went out before the first.
+      :arrange(:pilot, on(:dock, 0, 5), on(:mill, 0, 5)),
+      :air_earlier(0, 0),
+      :air_earlier(0, 1),
+      :air_earlier(1, 2),
+      :withdraw(:bo, on(:dock, 2, 4)),
     ]
   )
 }
