@@ -1,10 +1,11 @@
 import keys
 import server/access_test { Customer }
 import server/request_search
-import server/scenarios
+import server/scenarios { anonymous }
+import server/two_worlds
 import ./studio {
-  add_episode, add_person, add_tape, arrange, log_clip, log_line, narrate, play, producer,
-  test_keys, with_server,
+  log_lines, said, add_episode, add_person, add_tape, arrange, log_clip, log_line, narrate, play,
+  producer, test_keys, with_server,
 }
 
 with scenarios
@@ -45,4 +46,42 @@ test "each route keeps speakers apart, and editors only read" {
 test "no request panics or breaks a rule of the database" (seed: request_search.Seed) {
   set_time_limit(5m)
   request_search.run(with_server, seed, set_up_speaker)
+}
+
+// Ann's words differ between the two worlds, in their length too. Bo talks before, over and after
+// her, so his requests reach her lines.
+test "a speaker is sent the same replies and refusals, whatever words someone else said" {
+  set_time_limit(5m)
+  does_ann_withdraw = each(false, true)
+  two_worlds.run(with_server, worlds => {
+    (ann, bo, cy, tape) = (add_person("Ann"), add_person("Bo"), add_person("Cy"), add_tape())
+    _ = log_lines(tape, [said(bo, 0, 5000, "Who took it?"), said(bo, 9000, 15_000, "I see")])
+    _ = worlds.secretly_either(
+      owner: ann.client,
+      outsiders: [bo.client, cy.client, anonymous()],
+      () => log_lines(tape, [said(ann, 4000, 10_000, "No"), said(ann, 20_000, 25_000, "No")]),
+      () => log_lines(tape, [
+        said(ann, 4000, 10_000, "I took the money from the mill"),
+        said(ann, 20_000, 25_000, "Who took it?"),
+      ]),
+    )
+
+    draft = arrange(add_episode(), [play(log_clip(tape, 0, 30_000))])
+    _ = producer().post("/drafts/{draft}/airings", `{}`)
+    if does_ann_withdraw { expect ann.withdraw(tape, 6000, 7000).status() == 200 }
+
+    // A passage's tape and times have to agree, so the made-up writes wouldn't find these.
+    for (start_ms, end_ms) in [(6000, 7000), (0, 15_000), (4000, 5001), (20_000, 25_000)] {
+      expect bo.withdraw(tape, start_ms, end_ms).status() == 403
+      expect cy.withdraw(tape, start_ms, end_ms).status() == 403
+    }
+
+    for (start_ms, end_ms) in [(4000, 5000), (4500, 5000), (9000, 15_000)] {
+      expect bo.withdraw(tape, start_ms, end_ms).status() == 200
+    }
+
+    for path in ["/my/lines", "/my/withdrawals"] {
+      _ = bo.client.get("{path}?after={bo.client.get("{path}?limit=1").text_at("next")}")
+    }
+  })
 }

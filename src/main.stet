@@ -8,6 +8,7 @@ import system
 import server/config
 import server/db { Db }
 import server/http
+import server/owned
 import ./access { Role }
 import ./accounts
 import ./airings
@@ -33,6 +34,9 @@ claim before withdrawals.save(_, speaker, tape_id, passage) inside db.change {
 
 claim never uses access.writable_withdrawals except [withdrawals.save]
 claim never uses access.erase_own_words except [withdrawals.save]
+
+// A speaker's request reads other people's rows in just these two, and neither returns any words.
+claim never uses owned.Whole.any_owner_read except [access.turns_during, access.last_withdrawal_id]
 
 fn add_routes(edit router: http.Router<Text>) {
   accounts.add_routes(edit router)
