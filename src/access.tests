@@ -19,7 +19,9 @@ fn set_up_speaker(name: Str) -> Customer {
   }
 
   clip = log_clip(tape, 0, 20_000)
-  draft = arrange(add_episode(), [narrate(1000, clip), play(clip)])
+  episode = add_episode()
+  _ = arrange(episode, [narrate(1000)])  // so that narration is tried with and without its clip
+  draft = arrange(episode, [narrate(1000, clip), play(clip)])
   _ = producer().post("/drafts/{draft}/airings", `{}`)
   for n in 0..2 { _ = speaker.withdraw(tape, n * 5000, n * 5000 + 2000) }
   for path in ["/my/lines", "/my/withdrawals"] {
