@@ -398,6 +398,7 @@ test "the model agrees on narration that's shortened, and then orphaned, on each
   compare(
     opening + [
       :withdraw(:bo, on(:mill, 9, 12)),
+      :arrange(:finale, on(:dock, 4, 7), on(:dock, 7, 12)),  // It has nothing from the mill.
       :withdraw(:bo, on(:dock, 1, 6)),
       :air(0),
       :withdraw(:ann, on(:mill, 7, 7)),
