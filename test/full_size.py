@@ -104,6 +104,22 @@ def scene():
     assert len(aired) == DRAFTS
     assert len(timed("list the clips", lambda: call(f"/tapes/{tape}/clips"))["items"]) == 100
 
+    # Each clip of a draft comes from a tape of its own, and loses a different amount.
+    tapes = [call("/tapes", {"title": f"Tape {n}", "length_ms": 5000})["id"] for n in range(CLIPS)]
+    clips = [call(f"/tapes/{each}/clips", {"span": span(0, 5000)})["id"] for each in tapes]
+    items = [{"type": "clip", "clip_id": clip} for clip in clips]
+    draft = call(f"/episodes/{episode}/drafts", {"items": items})["id"]
+    for n, each in enumerate(tapes):
+        call(f"/tapes/{each}/lines", {"lines": [line(0)]})
+        last = call("/my/withdrawals", {"tape_id": each, "span": span(0, n + 1)}, tokens[0])["id"]
+
+    shown = timed("show a draft of many tapes", lambda: call(f"/drafts/{draft}", copy=1))
+    assert [item["content"]["pieces"] for item in shown["items"]] == [
+        [span(n + 1, 4999 - n)] for n in range(CLIPS)]
+    running_ms = sum(4999 - n for n in range(CLIPS))
+    [report] = call(f"/withdrawals/{last}/drafts")["items"]
+    assert (report["before_ms"], report["after_ms"]) == (running_ms + CLIPS, running_ms)
+
     # One speaker talks all day on another tape, and takes it all back in one request.
     tape = call("/tapes", {"title": "A monologue", "length_ms": DAY_MS})["id"]
     for first in range(0, LINES, 1000):
