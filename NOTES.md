@@ -12,6 +12,8 @@
   are the producer's own words, and aren't erased even if they quote the speaker.
 - **What went out in a broadcast?** The draft as it stood at `aired_at`, is the assumption. If the
   audio was exported earlier, give the time of the export, or a withdrawal in between isn't reported.
+- **May a speaker learn that others spoke or withdrew?** Today they can. A refusal can show that
+  someone spoke in their pause, and gaps in ids count other people's lines and withdrawals.
 - **Is there one production?** Yes. All editors and producers see everything, and producers are
   trusted, since they assign lines and hand out every token.
 
@@ -24,6 +26,7 @@
 6. Speakers can read and withdraw only their own words, and can withdraw any line of theirs.
 7. The editor is shown every new running time, orphaned narration and aired episode that a
    withdrawal affects.
+8. Nothing that a speaker is sent, not even a refusal, depends on the words that anyone else said.
 
 ## Other rules
 - A passage may cross its speaker's pauses of up to 10 s, which are withdrawn with it. If it has

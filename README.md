@@ -78,17 +78,51 @@ no copy that a withdrawal could miss.
 - Any unbroken second of a clip that nobody withdrew is kept, and undivided.
 - A draft's items keep their order, and so do a clip's pieces.
 - A draft's length is exactly the sum of its pieces and narration, and each item starts as the last ends.
-- Narration is orphaned just when no usable piece is left of the clip that it's about.
-- The clips named as playing a passage are just those with a piece that overlaps it.
+- Narration keeps its `about_clip_id`. It's `orphaned` if no usable piece of that clip is left,
+  `intact` if none of it was withdrawn, and otherwise `clip_shortened`.
 
-**Proved,** of the test for whose a passage is, given the tape's lines: it has to begin and end in the
-speaker's own lines, it can't take a millisecond that someone else has to themselves, and any part
-of one of their own lines passes.
+**Proved,** of the routes that show clips, and of `GET /drafts/:id`: they ask the database for the
+withdrawals from every tape in the reply, and no piece that they return overlaps one that it gave.
+The draft's length is the sum of what's in that reply. Lists of drafts and reports read a draft with
+the same function, which is proved to ask about all of its tapes.
+
+**Proved,** of the function that works out a withdrawal's effect on a draft, given the earlier ones:
+- If the draft's length changes, there's a report, with the lengths before and after.
+- It names just the clips that lost something.
+- It names as orphaned just the narration that this withdrawal orphaned, and for review, just the
+  narration whose clip it shortened. That's for narration about one of the draft's own clips, and
+  saving a draft is proved to refuse any other.
+
+For an airing, the clips that are named are just those with a piece that overlaps the passage, in the
+cut that it's given. Choosing that cut is only tested.
+
+**Proved,** of withdrawing, given the lines and earlier withdrawals that the database returns:
+- A passage is a speaker's own exactly when it begins and ends in their lines, has no millisecond
+  that someone else has to themselves, and has no gap of over 10 s between their lines.
+- The function that erases words and adds a withdrawal is only called for the caller's own passage,
+  by lines that the same transaction read. Nothing else uses the two functions of src/access.stet
+  that allow those writes.
+- A speaker's own passage is passed to it, unless they've withdrawn it already, they've reached the
+  quota or the database fails. The quota never stops a whole line of theirs.
+
+**Where the proofs stop.** They cover calls that return. They don't see what a SQL statement reads or
+writes, whose token a request has, or how a reply becomes JSON.
 
 **Checked by the database,** at every commit: a withdrawal is never changed or deleted, and none of
 a speaker's lines has words if it overlaps a passage that they've withdrawn.
 
-**Only tested:** fetching the right rows for those functions, the JSON, who may use each route and
-read each line, passages that cross a pause, and which drafts and airings a report lists. The tests
-compare the server with a plain model, try each route as each kind of caller, and inject crashes and
-races. test/full_size.py runs two real servers with a day-long tape and drafts of 500 clips.
+**Only tested:**
+- The SQL, the JSON, the order of a draft's rows, and the lengths in a list of drafts.
+- Which drafts and airings a report lists, and which withdrawals count as earlier for each.
+- Who may use each route, and read each line.
+- That a speaker's replies and refusals are the same, byte for byte, whatever words someone else
+  said. How long a reply takes isn't compared. The compiler does check that only two functions of
+  src/access.stet use the opt-out for reading other people's rows.
+
+The tests compare the server with a plain model of two tapes and two episodes, in which lines come
+and go and airings are recorded late. They also try each route as each kind of caller, and inject
+crashes and races. test/full_size.py runs two real servers with a day-long tape, and drafts of 500
+clips from one tape or from 500.
+
+**Size.** Reading a draft reads every withdrawal from its tapes. In a run by hand, a draft of 500
+clips took under 0.2 s with 50,000 of those. With 500,000, it ran out of CPU time and got a 500.
