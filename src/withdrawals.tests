@@ -14,6 +14,12 @@ fn stored_words() -> List<Text> {
   test_db.rows("select words from line order by id").filter_map(columns => columns[0])
 }
 
+fn run_sql(statement: sql.Statement) {
+  with db.Pool = db.new_pool(), Db = test_db.of_scene() {
+    db.transaction(tx => tx.execute(statement))
+  }
+}
+
 test "a withdrawal erases each of the speaker's lines that it touches, and nobody else's" {
   with_server(() => {
     (ann, bo, tape, other_tape) = (add_person("Ann"), add_person("Bo"), add_tape(), add_tape())
@@ -80,6 +86,16 @@ test "withdrawn words can't be logged again, but what's left of their line can" 
     log_line(tape, ann, 4000, 9000, "and went home")
     expect stored_words() == ["and went home"]
     expect since.places_reached("I took the money") == [:peer("sql")]
+  })
+}
+
+test "withdrawn words aren't left in Postgres's statistics" {
+  with_server(() => {
+    (ann, tape) = (add_person("Ann"), add_tape())
+    _ = log_lines(tape, [said(ann, 0, 4000, "I took the money"), said(ann, 4000, 9000, "kept")])
+    run_sql("analyze")  // Postgres does this by itself, after about 50 new lines.
+    _ = ann.withdraw(tape, 0, 4000)
+    expect test_db.rows("select attname from pg_stats s where s::text like '%I took%'") == []
   })
 }
 
