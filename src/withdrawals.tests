@@ -99,6 +99,54 @@ test "withdrawn words aren't left in Postgres's statistics" {
   })
 }
 
+// Searches every table, including any that's added later, and what Postgres has sampled from them.
+fn places_holding(words: Str) -> List<Text> {
+  with db.Pool = db.new_pool(), Db = test_db.of_scene() {
+    db.all<Text>("""
+      select table_name::text from information_schema.tables
+      where (table_schema = current_schema() or table_name like 'pg\\_stats%')
+        and strpos(query_to_xml(
+          format('select t::text from %I.%I t', table_schema, table_name), false, false, ''
+        )::text, {words}) > 0
+      order by 1
+      """)
+  }
+}
+
+type LineNumber = Int where 0 <= it < 3
+type Step = log(LineNumber) | withdraw(LineNumber) | analyze
+type Steps = List<Step> where it.size <= 12
+
+test "words are stored in their line alone, and nowhere once they're withdrawn" (steps: Steps) {
+  set_time_limit(5m)
+  with_server(() => {
+    (ann, tape) = (add_person("Ann"), add_tape())
+    for n in 0..3 { log_line(tape, ann, n * 5000, n * 5000 + 4000, "secret {n}") }
+
+    var withdrawn = Set<Int>()
+    for at, step in steps {
+      match step {
+        :log(n) => {
+          lines = [said(ann, n * 5000, n * 5000 + 4000, "secret {n}")]
+          reply = producer()
+            .with_header("idempotency-key", "key {at}")
+            .post("/tapes/{tape}/lines", json.object().put("lines", lines).finish())
+          expect reply.status() == if withdrawn.has(n) { 409 } else { 201 }
+        }
+        :withdraw(n) => {
+          expect ann.withdraw(tape, n * 5000, n * 5000 + 1).status() == 200
+          withdrawn.add(n)
+        }
+        :analyze => run_sql("analyze")
+      }
+    }
+
+    for n in 0..3 {
+      expect places_holding("secret {n}").join(", ") == if withdrawn.has(n) { "" } else { "line" }
+    }
+  })
+}
+
 test "the database refuses to undo a withdrawal" {
   with_server(() => {
     (ann, tape) = (add_person("Ann"), add_tape())
