@@ -61,6 +61,7 @@ pub Migrations is db.Schema {
     db_rules.on_delete("withdrawal_is_final", "withdrawal", "false"),
 
     // Between them, these three keep a speaker's words out of the passages that they've withdrawn.
+    // The first two are dropped below, and added again under other names.
     db_rules.on_update("line_is_only_erased", "line", "new.words is null"),
     db_rules.on_insert(
       "withdrawal_erases_its_words",
@@ -129,6 +130,26 @@ pub Migrations is db.Schema {
           aired_at timestamptz not null,
           last_withdrawal_id bigint not null);
         create index airing_by_draft on airing (draft_id)
+        """,
+    ),
+
+    // Postgres keeps a sample of each column in pg_stats, where erased words would live on. Giving
+    // the column its type again discards that, but can't be done while a rule reads it.
+    db_rules.drop("line_is_only_erased"),
+    db_rules.drop("withdrawal_erases_its_words"),
+    db.step(
+      "keep_words_out_of_statistics",
+      "alter table line alter words type text; alter table line alter words set statistics 0",
+    ),
+    db_rules.on_update("line_can_only_be_erased", "line", "new.words is null"),
+    db_rules.on_insert(
+      "withdrawal_leaves_no_words",
+      "withdrawal",
+      """
+        not exists (
+          select 1 from line
+          where tape_id = new.tape_id and speaker_id = new.speaker_id
+            and start_ms < new.end_ms and new.start_ms < end_ms and words is not null)
         """,
     ),
   ]
