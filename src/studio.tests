@@ -31,6 +31,10 @@ pub fn add_person(name: Str, role: Str = "speaker") -> Person {
   Person { id, client: with_token(name, token) }
 }
 
+pub fn Person.with_key(self, key: Str) -> Person {
+  Person { id: @id, client: @client.with_header("idempotency-key", key) }
+}
+
 // Adds a tape of one minute.
 pub fn add_tape() -> Int {
   producer().post("/tapes", `{"title":"At the mill","length_ms":60000}`).int_at("id")

@@ -201,6 +201,18 @@ test "a retry withdraws once, whatever fails" {
   })
 }
 
+test "a withdrawal that's sent under ever new keys isn't stored again" {
+  with_server(() => {
+    (ann, tape) = (add_person("Ann"), add_tape())
+    log_line(tape, ann, 0, 9000, "a secret")
+    for n in 0..5 {
+      expect ann.with_key("key {n}").withdraw(tape, 0, 9000).int_at("id") == 1
+    }
+
+    expect test_db.rows("select count(*) from acted_once") == [["0"]]
+  })
+}
+
 test "speakers withdraw at once, while the producer logs the same words again" {
   with_server(() => {
     (speakers, tape) = ([add_person("Ann"), add_person("Bo")], add_tape())
