@@ -213,6 +213,43 @@ test "a withdrawal that's sent under ever new keys isn't stored again" {
   })
 }
 
+fn rows_in_all_tables() -> Int {
+  with db.Pool = db.new_pool(), Db = test_db.of_scene() {
+    row.required(db.one<Int>("""
+      select sum((xpath('//count/text()', query_to_xml(
+        format('select count(*) from %I', table_name), false, false, ''
+      )))[1]::text::int)
+      from information_schema.tables where table_schema = current_schema()
+      """))
+  }
+}
+
+type Second = Int where 0 <= it < 6
+data Attempt { from: Second, to: Second, key: Second? }
+type Attempts = List<Attempt> where it.size <= 12
+
+// So the quota on withdrawals also limits what a speaker can store.
+test "a speaker's request stores one row if it's a new withdrawal, or else none" (
+  attempts: Attempts,
+) {
+  set_time_limit(5m)
+  with_server(() => {
+    (ann, tape) = (add_person("Ann"), add_tape())
+    log_line(tape, ann, 0, 5000, "She doesn't speak in the last second.")
+    var latest = ann.withdraw(tape, 0, 1000).int_at("id")
+    other_rows = rows_in_all_tables() - latest
+
+    for attempt in attempts {
+      (first, last) = (min(attempt.from, attempt.to), max(attempt.from, attempt.to))
+      sender = attempt.key.map(key => ann.with_key("key {key}")) else ann
+      reply = sender.withdraw(tape, first * 1000, (last + 1) * 1000)
+      expect reply.status() == if last < 5 { 200 } else { 403 }
+      if last < 5 { latest = max(latest, reply.int_at("id")) }
+      expect rows_in_all_tables() == other_rows + latest
+    }
+  })
+}
+
 test "speakers withdraw at once, while the producer logs the same words again" {
   with_server(() => {
     (speakers, tape) = ([add_person("Ann"), add_person("Bo")], add_tape())
