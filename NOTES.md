@@ -27,6 +27,7 @@
 7. The editor is shown every new running time, orphaned narration and aired episode that a
    withdrawal affects.
 8. Nothing that a speaker is sent, not even a refusal, depends on the words that anyone else said.
+9. A speaker's requests store nothing but their withdrawals.
 
 ## Other rules
 - A passage may cross its speaker's pauses of up to 10 s, which are withdrawn with it. If it has
@@ -34,7 +35,7 @@
 - A line that's partly withdrawn loses all of its words, but only the passage's audio is cut. The
   producer may log the rest as a new line. A line of that speaker's that overlaps the passage gets 409.
 - A withdrawal can't be undone. Sending a passage that's inside one of the speaker's earlier ones
-  returns that one. Both replies are 200.
+  returns that one. Both replies are 200. Its idempotency key is ignored.
 - After 1,000 withdrawals from one tape, a speaker can only withdraw from it a whole line at a time.
 - A clip lasts at least a second, and has no label. One that's logged over a withdrawn passage is
   accepted, and cut.

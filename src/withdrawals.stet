@@ -13,7 +13,8 @@ import ./spans { Span }
 import ./wire { Paging }
 
 pub fn add_routes(edit router: http.Router<Text>) {
-  router.change("POST /my/withdrawals", withdraw)
+  // A retry finds the first withdrawal without a key, and stored keys would get around the quota.
+  router.change("POST /my/withdrawals", withdraw, key: :ignored)
   router.read("GET /my/withdrawals", list_own_withdrawals)
   router.read("GET /withdrawals", list_withdrawals)
 }
