@@ -1,5 +1,6 @@
 import keys
-import server/scenarios { move_clock }
+import tasks
+import server/scenarios { checkpoint, move_clock, set_peer, wait }
 import ./studio {
   add_episode, add_person, add_tape, arrange, log_clip, log_line, narrate, play, producer,
   test_keys, with_server,
@@ -106,6 +107,36 @@ test "a broadcast that's recorded after a withdrawal is reported if it came firs
     tomorrow = `{"aired_at":"2027-03-02T18:00:00Z"}`
     expect producer().post("/drafts/{draft}/airings", tomorrow).text_at("code") == "in_future"
     expect producer().get("/airings").int_at("items.size") == 3
+  })
+}
+
+data Export { at: Moment, running_ms: Int }
+
+fn export(draft: Int) -> Export {
+  at = Moment.from_ms(checkpoint().at)
+  Export { at, running_ms: producer().get("/drafts/{draft}").int_at("running_ms") }
+}
+
+fn air_at(draft: Int, at: Moment) -> Int { air(draft, json.object().put("aired_at", at).finish()) }
+
+test "a broadcast is reported if it was exported while the withdrawal was being saved" {
+  with_server(() => {
+    (ann, tape) = (add_person("Ann"), add_tape())
+    log_line(tape, ann, 0, 60_000, "a long answer")
+    draft = arrange(add_episode(), [play(log_clip(tape, 0, 30_000))])
+    set_peer("sql", :slow(1s))
+    (withdrawal, exported) = tasks.all(
+      () => ann.withdraw(tape, 0, 5000).int_at("id"),
+      () => {
+        wait(4s)
+        export(draft)
+      },
+    )
+
+    set_peer("sql", :ok)
+    expect exported.running_ms == 30_000
+    airing = air_at(draft, exported.at)
+    expect affected_airings(withdrawal) == [airing]
   })
 }
 
