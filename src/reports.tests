@@ -110,33 +110,45 @@ test "a broadcast that's recorded after a withdrawal is reported if it came firs
   })
 }
 
-data Export { at: Moment, running_ms: Int }
+// The draft is exported this long after a withdrawal is sent. Returns whether the export had the
+// passage, and whether its broadcast is reported.
+fn export_during_withdrawal(database_delay: Duration, after: Duration) -> (Bool, Bool) {
+  (ann, tape) = (add_person("Ann"), add_tape())
+  log_line(tape, ann, 0, 60_000, "a long answer")
+  draft = arrange(add_episode(), [play(log_clip(tape, 0, 30_000))])
+  set_peer("sql", :slow(database_delay))
+  (withdrawal, (exported_at, running_ms)) = tasks.all(
+    () => ann.withdraw(tape, 0, 5000).int_at("id"),
+    () => {
+      wait(after)
+      (Moment.from_ms(checkpoint().at), producer().get("/drafts/{draft}").int_at("running_ms"))
+    },
+  )
 
-fn export(draft: Int) -> Export {
-  at = Moment.from_ms(checkpoint().at)
-  Export { at, running_ms: producer().get("/drafts/{draft}").int_at("running_ms") }
+  set_peer("sql", :ok)
+  airing = air(draft, json.object().put("aired_at", exported_at).finish())
+  (running_ms == 30_000, affected_airings(withdrawal) == [airing])
 }
-
-fn air_at(draft: Int, at: Moment) -> Int { air(draft, json.object().put("aired_at", at).finish()) }
 
 test "a broadcast is reported if it was exported while the withdrawal was being saved" {
   with_server(() => {
-    (ann, tape) = (add_person("Ann"), add_tape())
-    log_line(tape, ann, 0, 60_000, "a long answer")
-    draft = arrange(add_episode(), [play(log_clip(tape, 0, 30_000))])
-    set_peer("sql", :slow(1s))
-    (withdrawal, exported) = tasks.all(
-      () => ann.withdraw(tape, 0, 5000).int_at("id"),
-      () => {
-        wait(4s)
-        export(draft)
-      },
-    )
+    expect export_during_withdrawal(1s, after: 4s) == (true, true)
+  })
+}
 
-    set_peer("sql", :ok)
-    expect exported.running_ms == 30_000
-    airing = air_at(draft, exported.at)
-    expect affected_airings(withdrawal) == [airing]
+// A request waits for the database ten times or more, and gets 504 if that takes 30 s in all.
+type DelayMs = Int where 1 <= it <= 1500
+type Waits = Int where 0 <= it <= 11
+
+test "an export that has the passage is reported, however slow the withdrawal" (
+  delay_ms: DelayMs,
+  waits: Waits,
+) {
+  set_time_limit(5m)
+  with_server(() => {
+    delay = Duration.from_ms(delay_ms)
+    (has_passage, is_reported) = export_during_withdrawal(delay, after: delay * waits)
+    expect is_reported or not has_passage
   })
 }
 
