@@ -45,7 +45,8 @@
 - A draft that has aired is cut like any other.
 - A report of drafts has those that existed at the withdrawal, with their lengths just before and
   after it. A report of airings also has those that were recorded later, but took place before it.
-- An airing can't be in the future.
+- An airing can't be in the future. If its `aired_at` is given, it's taken to have gone out without
+  the withdrawals of the minute before, which may not have been saved yet. So it's reported for them.
 - A batch of lines is saved whole or not at all. Repeating one under its idempotency key gets 409.
 - A tape lasts up to a day and has up to 20,000 lines, sent 1,000 at a time. A draft has up to 500
   items, and lasts up to a day before it's cut. A batch of lines or a draft is up to 2 MB. A line or a

@@ -23,6 +23,10 @@ pub Airing is Row
 
 data NewAiring is Json { aired_at: Moment? }
 
+// A withdrawal is dated when its transaction begins, and drafts have the passage until it commits.
+// A request has 30 s, and this leaves as long again for the commit.
+const longest_withdrawal = 1m
+
 fn add_airing(producer: Producer, edit tx: Tx, id: Int, new: NewAiring) -> Created<Added> {
   draft = drafts.find(edit tx, producer.staff, id)
 
@@ -31,10 +35,11 @@ fn add_airing(producer: Producer, edit tx: Tx, id: Int, new: NewAiring) -> Creat
   aired_at = new.aired_at else now
   error.check(aired_at <= now, "An airing is recorded once it has happened.", code: "in_future")
 
-  // It may be recorded late, after withdrawals that the broadcast didn't have. A tie counts as one
-  // of those, so that it's reported.
+  // It may be recorded late, after withdrawals that the broadcast didn't have. One that may still
+  // have been under way counts as one of those, so that it's reported.
+  missed_from = new.aired_at.map(at => at - longest_withdrawal) else now
   first_missed = tx.one<Int>("""
-    select id from {access.withdrawals(producer.staff)} where withdrawn_at >= {aired_at}
+    select id from {access.withdrawals(producer.staff)} where withdrawn_at >= {missed_from}
     order by id limit 1
     """)
   last_withdrawal_id =

@@ -355,7 +355,7 @@ fn compare(actions: [Action]) {
     for (speaker, stretch) in transcript { model.log(speaker, stretch) }
 
     for action in actions {
-      move_clock(1s)
+      move_clock(2m)  // so that each withdrawal is surely over before the next step
       match action {
         :arrange(episode, one, other) => model.arrange(episode, [one, other])
         :air(pick) => model.air(pick)

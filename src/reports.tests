@@ -152,6 +152,21 @@ test "an export that has the passage is reported, however slow the withdrawal" (
   })
 }
 
+test "a broadcast that's dated over a minute after a withdrawal isn't reported" {
+  with_server(() => {
+    (ann, tape) = (add_person("Ann"), add_tape())
+    log_line(tape, ann, 0, 60_000, "a long answer")
+    draft = arrange(add_episode(), [play(log_clip(tape, 0, 30_000))])
+    withdrawn_at = json.parse(ann.withdraw(tape, 0, 5000).body).at("withdrawn_at").decode<Moment>()
+    move_clock(1h)
+    airings = [1m, 1m + 1ms].map(later => {
+      air(draft, json.object().put("aired_at", withdrawn_at + later).finish())
+    })
+
+    expect affected_airings(1) == [airings[0]]
+  })
+}
+
 test "reports count the withdrawals from all of a draft's tapes, and name only the passage's clips" {
   with_server(() => {
     (ann, tapes) = (add_person("Ann"), [add_tape(), add_tape()])
