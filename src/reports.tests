@@ -190,3 +190,23 @@ test "reports count the withdrawals from all of a draft's tapes, and name only t
     expect [1, 2, 3].map(affected_airings) == [[first], [repeat, first], [repeat, first]]
   })
 }
+
+// Returns how many requests the database gets for both of a withdrawal's reports.
+fn cost_of_reports(withdrawal: Int) -> Int {
+  before = checkpoint().requests
+  _ = (affected_drafts(withdrawal), affected_airings(withdrawal))
+  checkpoint().requests - before
+}
+
+test "a report doesn't read the draft again for each later repeat" {
+  with_server(() => {
+    (ann, tape) = (add_person("Ann"), add_tape())
+    log_line(tape, ann, 0, 60_000, "a long answer")
+    draft = arrange(add_episode(), [play(log_clip(tape, 0, 30_000))])
+    _ = air(draft)
+    _ = ann.withdraw(tape, 0, 5000)
+    cost = cost_of_reports(1)
+    for _ in 0..30 { _ = air(draft) }
+    expect cost_of_reports(1) <= cost
+  })
+}
