@@ -193,20 +193,44 @@ test "reports count the withdrawals from all of a draft's tapes, and name only t
 
 // Returns how many requests the database gets for both of a withdrawal's reports.
 fn cost_of_reports(withdrawal: Int) -> Int {
+  _ = (affected_drafts(withdrawal), affected_airings(withdrawal))  // This prepares the statements.
   before = checkpoint().requests
   _ = (affected_drafts(withdrawal), affected_airings(withdrawal))
   checkpoint().requests - before
 }
 
-test "a report doesn't read the draft again for each later repeat" {
+type Later = repeat | new_draft | other_withdrawal
+type LaterSteps = List<Later> where it.size <= 30
+
+fn expect_no_more_work_after(steps: [Later]) {
   with_server(() => {
-    (ann, tape) = (add_person("Ann"), add_tape())
+    (ann, tape, episode) = (add_person("Ann"), add_tape(), add_episode())
     log_line(tape, ann, 0, 60_000, "a long answer")
-    draft = arrange(add_episode(), [play(log_clip(tape, 0, 30_000))])
+    items = [play(log_clip(tape, 0, 30_000))]
+    var draft = arrange(episode, items)
     _ = air(draft)
     _ = ann.withdraw(tape, 0, 5000)
+
     cost = cost_of_reports(1)
-    for _ in 0..30 { _ = air(draft) }
-    expect cost_of_reports(1) <= cost
+    for at, step in steps {
+      match step {
+        :repeat => _ = air(draft)
+        :new_draft => draft = arrange(episode, items)
+        :other_withdrawal => _ = ann.withdraw(tape, 0, 5001 + at)
+      }
+    }
+
+    expect cost_of_reports(1) == cost
   })
+}
+
+test "a report doesn't read the draft again for each later repeat" {
+  expect_no_more_work_after(List.filled(30, Later.repeat))
+}
+
+test "nothing that's done after a withdrawal makes its reports send more statements" (
+  steps: LaterSteps,
+) {
+  set_time_limit(5m)
+  expect_no_more_work_after(steps)
 }
