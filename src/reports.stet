@@ -108,7 +108,8 @@ fn list_affected_airings(
 ) -> Page<AffectedAiring> {
   withdrawal = error.found(tx.find<Withdrawal>(access.withdrawals(staff), id))
   candidates = drafts_logged_with(staff, withdrawal)
-  rows = access.airings(staff).where("draft_id in (select draft.id from {candidates})")
+  rows = access.airings(staff)
+    .where("last_withdrawal_id < {id} and draft_id in (select draft.id from {candidates})")
   first_page_with_items(paging.page(), wanted => {
     page = tx.page<Airing>(rows, "id desc", wanted)
     items = page.items.filter_map(airing => effect_on_airing(edit tx, staff, airing, withdrawal))
