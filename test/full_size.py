@@ -1,55 +1,13 @@
 #!/usr/bin/env python3
 """Runs two copies of the built server on one database. It logs the longest tape and drafts that
 they allow, has speakers withdraw from them all at once, and checks what the editor then sees."""
-import json
-import os
-import subprocess
-import time
-import urllib.error
-import urllib.request
 from concurrent.futures import ThreadPoolExecutor
 
-ADMIN = "the-token-of-the-first-producer"
-PORTS = [int(os.environ["PORT"]), int(os.environ["PORT"]) + 1]
-DAY_MS, LINES, CLIPS, DRAFTS, SPEAKERS = 86_400_000, 20_000, 500, 20, 16
+from studio import DAY_MS, call, run, span, timed
+
+LINES, CLIPS, DRAFTS, SPEAKERS = 20_000, 500, 20, 16
 LINE_MS, CLIP_MS = DAY_MS // LINES, DAY_MS // CLIPS
 WITHDRAWALS = 1000
-
-
-def call(path, body=None, token=ADMIN, copy=0):
-    request = urllib.request.Request(
-        f"http://127.0.0.1:{PORTS[copy]}{path}",
-        data=None if body is None else json.dumps(body).encode(),
-        headers={"authorization": f"Bearer {token}", "content-type": "application/json"},
-    )
-    try:
-        with urllib.request.urlopen(request, timeout=60) as reply:
-            return json.loads(reply.read())
-    except urllib.error.HTTPError as refusal:
-        return {"status": refusal.code, **json.loads(refusal.read())}
-
-
-def timed(name, work):
-    began = time.monotonic()
-    result = work()
-    print(f"{name}: {time.monotonic() - began:.2f} s", flush=True)
-    assert "status" not in result, result
-    return result
-
-
-def wait_until_up(copy):
-    for _ in range(300):
-        try:
-            if "items" in call("/tapes", copy=copy):
-                return
-        except OSError:
-            pass
-        time.sleep(0.1)
-    raise SystemExit("the server didn't start")
-
-
-def span(start_ms, length_ms):
-    return {"start_ms": start_ms, "end_ms": start_ms + length_ms}
 
 
 def scene():
@@ -131,16 +89,4 @@ def scene():
     assert {each["words"] for each in call(f"/tapes/{tape}/lines")["items"]} == {None}
 
 
-servers = [
-    subprocess.Popen([os.environ["PROGRAM"]], env={**os.environ, "PORT": str(port), "ADMIN_TOKEN": ADMIN})
-    for port in PORTS
-]
-try:
-    for copy in range(len(PORTS)):
-        wait_until_up(copy)
-    scene()
-finally:
-    for server in servers:
-        server.terminate()
-    for server in servers:
-        server.wait()
+run(scene, copies=2)

@@ -1,0 +1,63 @@
+"""Helpers for the scripts, which run the built server beside an empty database."""
+import json
+import os
+import subprocess
+import time
+import urllib.error
+import urllib.request
+
+ADMIN = "the-token-of-the-first-producer"
+PORTS = [int(os.environ["PORT"]), int(os.environ["PORT"]) + 1]
+DAY_MS = 86_400_000
+
+
+def call(path, body=None, token=ADMIN, copy=0):
+    request = urllib.request.Request(
+        f"http://127.0.0.1:{PORTS[copy]}{path}",
+        data=None if body is None else json.dumps(body).encode(),
+        headers={"authorization": f"Bearer {token}", "content-type": "application/json"},
+    )
+    try:
+        with urllib.request.urlopen(request, timeout=60) as reply:
+            return json.loads(reply.read())
+    except urllib.error.HTTPError as refusal:
+        return {"status": refusal.code, **json.loads(refusal.read())}
+
+
+def timed(name, work):
+    began = time.monotonic()
+    result = work()
+    print(f"{name}: {time.monotonic() - began:.2f} s", flush=True)
+    assert "status" not in result, result
+    return result
+
+
+def wait_until_up(copy):
+    for _ in range(300):
+        try:
+            if "items" in call("/tapes", copy=copy):
+                return
+        except OSError:
+            pass
+        time.sleep(0.1)
+    raise SystemExit("the server didn't start")
+
+
+def span(start_ms, length_ms):
+    return {"start_ms": start_ms, "end_ms": start_ms + length_ms}
+
+
+def run(scene, copies=1):
+    servers = [
+        subprocess.Popen([os.environ["PROGRAM"]], env={**os.environ, "PORT": str(port), "ADMIN_TOKEN": ADMIN})
+        for port in PORTS[:copies]
+    ]
+    try:
+        for copy in range(copies):
+            wait_until_up(copy)
+        scene()
+    finally:
+        for server in servers:
+            server.terminate()
+        for server in servers:
+            server.wait()
