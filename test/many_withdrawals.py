@@ -2,8 +2,19 @@
 """Checks that speakers who keep within their quotas can't make a draft too costly to read."""
 import os
 import subprocess
+from functools import cache
 
-from studio import call, run, span, timed
+from studio import DAY_MS, call, run, span, timed
+
+ITEMS = 500
+
+# The number of tapes, the withdrawals from each, and how far apart those are. On one tape, a speaker
+# has a quota of 1,000, and can then withdraw each of 20,000 lines.
+SPREADS = {
+    "over one tape": (1, 21_000, 4000),
+    "packed into one tape": (1, 21_000, 4),
+    "from 500 tapes": (500, 999, 2000),
+}
 
 
 def add_withdrawals(speaker, tapes, count, every_ms):
@@ -17,19 +28,73 @@ def add_withdrawals(speaker, tapes, count, every_ms):
         alter table withdrawal enable trigger user"""], check=True)
 
 
-def scene():
-    speaker = call("/accounts", {"name": "Ann", "role": "speaker"})["id"]
-    episode = call("/episodes", {"title": "The mill"})["id"]
+def arrangements(tapes):
+    """Returns each way to fill a draft, as its clips and how many items narrate the first."""
+    each_ms = DAY_MS // ITEMS
+    return {
+        "in a row": ([(tapes[n % len(tapes)], n // len(tapes) * each_ms, each_ms) for n in range(ITEMS)], 0),
+        "overlapping": ([(tapes[n % len(tapes)], n, each_ms) for n in range(ITEMS)], 0),
+        "repeated": ([(tapes[0], 0, each_ms)] * ITEMS, 0),
+        "narrated": ([(tapes[0], 0, DAY_MS - ITEMS)], ITEMS - 1),
+    }
 
-    # One speaker has used their quota on one tape, and withdrawn each of its 20,000 lines.
-    tape = call("/tapes", {"title": "A whole day", "length_ms": 86_400_000})["id"]
-    clip = call(f"/tapes/{tape}/clips", {"span": span(0, 86_000_000)})["id"]
-    narration = {"type": "narration", "script": "She said", "length_ms": 1, "about_clip_id": clip}
-    items = [{"type": "clip", "clip_id": clip}] + [narration] * 499
+
+def played_ms(start_ms, length_ms, holes):
+    """Adds up the stretches of a second or more between these withdrawn milliseconds."""
+    end_ms = start_ms + length_ms
+    edges = [start_ms - 1] + sorted(ms for ms in holes if start_ms <= ms < end_ms) + [end_ms]
+    return sum(gap for gap in (b - a - 1 for a, b in zip(edges, edges[1:])) if gap >= 1000)
+
+
+@cache
+def log_clip(tape, start_ms, length_ms):
+    return call(f"/tapes/{tape}/clips", {"span": span(start_ms, length_ms)})["id"]
+
+
+def add_draft(episode, clips, narrated):
+    ids = [log_clip(*clip) for clip in clips]
+    narration = {"type": "narration", "script": "She said", "length_ms": 1, "about_clip_id": ids[0]}
+    items = [{"type": "clip", "clip_id": id} for id in ids] + [narration] * narrated
     draft = call(f"/episodes/{episode}/drafts", {"items": items})["id"]
-    add_withdrawals(speaker, [tape], 21_000, every_ms=4000)
-    shown = timed("show a narrated clip", lambda: call(f"/drafts/{draft}"))
-    assert shown["running_ms"] == 86_000_000 - 21_000 + 499
+    assert "id" in call(f"/drafts/{draft}/airings", {})
+    return draft
+
+
+def check_spread(name, tape_count, count, every_ms):
+    speaker = call("/accounts", {"name": "Ann", "role": "speaker"})["id"]
+    token = call(f"/accounts/{speaker}/token", {})["token"]
+    episode = call("/episodes", {"title": name})["id"]
+    tapes = [call("/tapes", {"title": name, "length_ms": DAY_MS})["id"] for _ in range(tape_count)]
+    drafts = {how: (add_draft(episode, *plan), *plan) for how, plan in arrangements(tapes).items()}
+
+    # The last withdrawal is a real one, of a millisecond that every draft still plays.
+    last_ms = 101_500
+    line = {"speaker_id": speaker, "span": span(last_ms, 1), "words": "No"}
+    assert "status" not in call(f"/tapes/{tapes[0]}/lines", {"lines": [line]})
+    add_withdrawals(speaker, tapes, count, every_ms)
+    last = call("/my/withdrawals", {"tape_id": tapes[0], "span": line["span"]}, token)["id"]
+
+    holes = [n * every_ms for n in range(1, count + 1)]
+    lengths = []
+    for how, (draft, clips, narrated) in reversed(drafts.items()):
+        before_ms = narrated + sum(played_ms(start, length, holes) for _, start, length in clips)
+        after_ms = narrated + sum(
+            played_ms(start, length, holes + [last_ms] * (tape == tapes[0])) for tape, start, length in clips)
+        assert timed(f"{name}: show {how}", lambda: call(f"/drafts/{draft}"))["running_ms"] == after_ms
+        lengths.append((before_ms, after_ms))
+
+    listed = timed(f"{name}: list drafts", lambda: call(f"/episodes/{episode}/drafts"))["items"]
+    assert [each["running_ms"] for each in listed] == [after_ms for _, after_ms in lengths]
+    report = timed(f"{name}: report drafts", lambda: call(f"/withdrawals/{last}/drafts"))["items"]
+    assert [(each["before_ms"], each["after_ms"]) for each in report] == lengths
+    aired = timed(f"{name}: report airings", lambda: call(f"/withdrawals/{last}/airings"))["items"]
+    assert len(aired) == len(drafts)
+    assert timed(f"{name}: list clips", lambda: call(f"/tapes/{tapes[0]}/clips"))["items"]
+
+
+def scene():
+    for name, spread in SPREADS.items():
+        check_spread(name, *spread)
 
 
 run(scene)
