@@ -124,5 +124,7 @@ and go and airings are recorded late. They also try each route as each kind of c
 crashes and races. test/full_size.py runs two real servers with a day-long tape, and drafts of 500
 clips from one tape or from 500.
 
-**Size.** Reading a draft reads every withdrawal from its tapes. In a run by hand, a draft of 500
-clips took under 0.2 s with 50,000 of those. With 500,000, it ran out of CPU time and got a 500.
+**Size.** Reading a draft reads every withdrawal from its tapes. With 500,000 of those (500 tapes of
+1,000 each), that took 0.7 s by hand, and a page of 20 such drafts took 14 s. A request has 30 s, so
+ask for a smaller page if one fails. A report also reads each earlier draft or airing that had
+already lost the passage, however small the page.

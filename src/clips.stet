@@ -14,8 +14,10 @@ import ./withdrawals { Withdrawal }
 
 pub fn add_routes(edit router: http.Router<Text>) {
   router.change("POST /tapes/:id/clips", add_clip)
-  router.query("GET /tapes/:id/clips", list_clips)
-  router.query("GET /clips/:id", show_clip)
+  router.with(wire.cutting_limits, group => {
+    group.query("GET /tapes/:id/clips", list_clips)
+    group.query("GET /clips/:id", show_clip)
+  })
 }
 
 pub fn find(edit tx: Tx, staff: Staff<Text>, id: Int) -> Clip {
@@ -78,12 +80,14 @@ fn list_clips(staff: Staff<Text>, edit tx: Tx, id: Int, paging: Paging) -> Page<
   tape = tapes.find(edit tx, staff, id)
   page = tx.page<Clip>(access.clips(staff).where("tape_id = {tape.id}"), "id", paging.page())
   withdrawn = withdrawals_from(edit tx, staff, page.items)
-  Page { items: page.items.map(clip => clip.cut(withdrawn)), next: page.next }
+  remains = cutting.remains_after(withdrawn)
+  Page { items: page.items.map(clip => clip.cut(remains)), next: page.next }
 }
 
 fn show_clip(staff: Staff<Text>, edit tx: Tx, id: Int) -> CutClip {
   claim if succeeds { is_safe_to_play(result) }
 
   clip = find(edit tx, staff, id)
-  clip.cut(withdrawals_from(edit tx, staff, [clip]))
+  withdrawn = withdrawals_from(edit tx, staff, [clip])
+  clip.cut(cutting.remains_after(withdrawn))
 }

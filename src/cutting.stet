@@ -39,14 +39,47 @@ pub spec fn CutClip.is_cut_from(self, clip: Clip, withdrawals: [Withdrawal]) -> 
     }
 }
 
-pub fn Clip.cut(self, withdrawals: [Withdrawal]) -> CutClip {
-  claim result.is_cut_from(self, withdrawals)
+// The stretches of a tape that can still be used, in order.
+spec fn are_left_of(tape_id: Int, stretches: [Span], withdrawals: [Withdrawal]) -> Bool {
+  spans.are_in_order(stretches)
+    and every stretch in stretches { is_clear(tape_id, stretch, withdrawals) }
+    and every usable: Span {
+      if usable.end_ms - usable.start_ms >= 1000 and is_clear(tape_id, usable, withdrawals) {
+        any stretch in stretches { usable.is_inside(stretch) }
+      }
+    }
+}
 
-  passages = withdrawals.filter_map(each => {
-    if each.tape_id == @tape_id and each.span.overlaps(@span) { each.span } else { none }
-  })
+// What some withdrawals have left of each tape. It's worked out once for all the clips of a draft,
+// and a tape has at most one stretch for each of its seconds, however much is withdrawn from it.
+pub type Remains { pub readonly withdrawals: [Withdrawal], by_tape: Map<Int, List<Span>> }
+  claim every each in @withdrawals { @by_tape.has(each.tape_id) }
+  claim every tape_id, stretches in @by_tape { are_left_of(tape_id, stretches, @withdrawals) }
 
-  pieces = spans.surviving_pieces(@span, passages)
+const whole_tape = Span { start_ms: 0, end_ms: spans.day_ms }
+const untouched: List<Span> = [whole_tape]
+
+pub fn remains_after(withdrawals: [Withdrawal]) -> Remains {
+  claim result.withdrawals == withdrawals
+
+  var by_tape = Map<Int, List<Span>>()
+  for tape_id, group in withdrawals.group_by(each => each.tape_id) {
+    by_tape[tape_id] = spans.surviving_pieces(whole_tape, group.map(each => each.span))
+  }
+
+  Remains { withdrawals, by_tape }
+}
+
+pub fn Remains.of_tape(self, tape_id: Int) -> [Span] {
+  claim are_left_of(tape_id, result, @withdrawals)
+
+  @by_tape.get(tape_id) else untouched
+}
+
+pub fn Clip.cut(self, remains: Remains) -> CutClip {
+  claim result.is_cut_from(self, remains.withdrawals)
+
+  pieces = spans.pieces_within(@span, remains.of_tape(@tape_id))
   length_ms = pieces.sum(piece => piece.end_ms - piece.start_ms)
   CutClip { clip_id: @id, tape_id: @tape_id, length_ms, pieces }
 }

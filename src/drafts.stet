@@ -23,8 +23,10 @@ pub fn add_routes(edit router: http.Router<Text>) {
     group.change("POST /episodes/:id/drafts", add_draft)
   })
 
-  router.query("GET /episodes/:id/drafts", list_drafts)
-  router.query("GET /drafts/:id", show_draft)
+  router.with(wire.cutting_limits, group => {
+    group.query("GET /episodes/:id/drafts", list_drafts)
+    group.query("GET /drafts/:id", show_draft)
+  })
 }
 
 // ## Saving

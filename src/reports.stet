@@ -12,11 +12,14 @@ import ./airings { Airing }
 import ./drafts { Draft, DraftPaging }
 import ./effects { Effect }
 import ./episodes { Episode }
+import ./wire
 import ./withdrawals { Withdrawal }
 
 pub fn add_routes(edit router: http.Router<Text>) {
-  router.query("GET /withdrawals/:id/drafts", list_affected_drafts)
-  router.query("GET /withdrawals/:id/airings", list_affected_airings)
+  router.with(wire.cutting_limits, group => {
+    group.query("GET /withdrawals/:id/drafts", list_affected_drafts)
+    group.query("GET /withdrawals/:id/airings", list_affected_airings)
+  })
 }
 
 // Returns the drafts that were logged with some of the passage. An earlier withdrawal may already

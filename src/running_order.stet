@@ -1,6 +1,6 @@
 // Lays a draft's items end to end, as they play once the withdrawals are cut out.
 import json { Json }
-import ./cutting { Clip, CutClip }
+import ./cutting { Clip, CutClip, Remains }
 import ./spans { Span }
 import ./wire { LengthMs }
 import ./withdrawals { Withdrawal }
@@ -59,25 +59,28 @@ pub spec fn is_gone(clip: Clip, withdrawals: [Withdrawal]) -> Bool {
   }
 }
 
-fn standing(about: Clip?, withdrawals: [Withdrawal]) -> Standing {
-  claim result.is_true_of(about, withdrawals)
+fn standing(about: Clip?, remains: Remains) -> Standing {
+  claim result.is_true_of(about, remains.withdrawals)
 
   clip = about else return :intact
-  left = clip.cut(withdrawals).pieces
-  if left.is_empty() { return :orphaned }
-  if left[0] == clip.span { :intact } else { :clip_shortened }
+  for stretch in remains.of_tape(clip.tape_id) {
+    first_piece = stretch.usable_overlap(clip.span) else continue
+    return if first_piece == clip.span { :intact } else { :clip_shortened }
+  }
+
+  :orphaned
 }
 
-fn Item.cut(self, withdrawals: [Withdrawal]) -> Content {
-  claim result.is_cut_from(self, withdrawals)
+fn Item.cut(self, remains: Remains) -> Content {
+  claim result.is_cut_from(self, remains.withdrawals)
 
   match self {
-    :clip(clip) => :clip(clip.cut(withdrawals))
+    :clip(clip) => :clip(clip.cut(remains))
     :narration(narration) => :narration(CutNarration {
       script: narration.script,
       length_ms: narration.length_ms,
       about_clip_id: narration.about?.id,
-      standing: standing(narration.about, withdrawals),
+      standing: standing(narration.about, remains),
     })
   }
 }
@@ -122,9 +125,10 @@ pub fn lay_out(items: [Item], withdrawals: [Withdrawal]) -> RunningOrder {
   claim result.running_ms == result.slots.sum(played_ms)
   claim every i in 0..items.size { result.slots[i].at_ms == result.slots[..i].sum(played_ms) }
 
+  remains = cutting.remains_after(withdrawals)
   var slots = List<Slot>(), running_ms = 0
   for item in items {
-    content = item.cut(withdrawals)
+    content = item.cut(remains)
     length_ms = content.length_ms()
     slots.push(Slot { at_ms: running_ms, content })
     running_ms += length_ms

@@ -35,9 +35,11 @@ test "narration stands or falls with the clip that it's about" {
 }
 
 test "a clip that loses a millisecond is shortened, and one that's only touched is intact" {
-  expect standing(late, [withdrawn(1, 19_000, 20_000), withdrawn(1, 30_000, 31_000)]) == :intact
+  touching = [withdrawn(1, 19_000, 20_000), withdrawn(1, 30_000, 31_000)]
+  expect standing(late, cutting.remains_after(touching)) == :intact
   for start_ms in [20_000, 25_000, 29_999] {
-    expect standing(late, [withdrawn(1, start_ms, start_ms + 1)]) == :clip_shortened
+    inside = [withdrawn(1, start_ms, start_ms + 1)]
+    expect standing(late, cutting.remains_after(inside)) == :clip_shortened
   }
 }
 

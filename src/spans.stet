@@ -135,3 +135,28 @@ pub spec fn keeps_what_is_usable(pieces: [Span], clip: Span, withdrawn: [Span]) 
     }
   }
 }
+
+// Returns the part that two spans have in common, unless it's too short to use.
+pub fn Span.usable_overlap(self, other: Span) -> Span? {
+  (start_ms, end_ms) = (max(@start_ms, other.start_ms), min(@end_ms, other.end_ms))
+  if end_ms - start_ms >= shortest_piece_ms { Span { start_ms, end_ms } } else { none }
+}
+
+// Returns what can be played of a clip, when only these stretches of its tape may be used.
+pub fn pieces_within(clip: Span, stretches: [Span]) -> List<Span> {
+  claim every piece in result {
+    piece.is_inside(clip) and piece.end_ms - piece.start_ms >= 1000
+  }
+
+  claim fit_in(result, stretches)
+  claim if are_in_order(stretches) { are_in_order(result) }
+  claim every usable: Span {
+    if usable.is_inside(clip)
+        and usable.end_ms - usable.start_ms >= 1000
+        and any stretch in stretches { usable.is_inside(stretch) } {
+      any piece in result { usable.is_inside(piece) }
+    }
+  }
+
+  stretches.filter_map(stretch => stretch.usable_overlap(clip))
+}

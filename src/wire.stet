@@ -1,11 +1,16 @@
 // The inputs and replies that several modules' routes share.
 import json { Json }
 import sql { Row }
+import server/http
 import server/owned
 import ./spans
 
 // Reads a list's `after` and `limit` from the query string.
 pub type Paging = owned.Wanted<100>
+
+// For the routes that cut clips, which are all for staff. A report on a draft whose tapes have
+// 500,000 withdrawals computes for a little over the usual 250 ms.
+pub const cutting_limits = http.Options { cpu: 2s }
 
 // A person's name, or a title.
 pub type Name = Text where 1 <= it.char_count() <= 200

@@ -2,6 +2,7 @@
 """Checks that speakers who keep within their quotas can't make a draft too costly to read."""
 import os
 import subprocess
+from bisect import bisect_left
 from functools import cache
 
 from studio import DAY_MS, call, run, span, timed
@@ -40,9 +41,9 @@ def arrangements(tapes):
 
 
 def played_ms(start_ms, length_ms, holes):
-    """Adds up the stretches of a second or more between these withdrawn milliseconds."""
+    """Adds up the stretches of a second or more between these sorted, withdrawn milliseconds."""
     end_ms = start_ms + length_ms
-    edges = [start_ms - 1] + sorted(ms for ms in holes if start_ms <= ms < end_ms) + [end_ms]
+    edges = [start_ms - 1] + holes[bisect_left(holes, start_ms):bisect_left(holes, end_ms)] + [end_ms]
     return sum(gap for gap in (b - a - 1 for a, b in zip(edges, edges[1:])) if gap >= 1000)
 
 
@@ -75,11 +76,12 @@ def check_spread(name, tape_count, count, every_ms):
     last = call("/my/withdrawals", {"tape_id": tapes[0], "span": line["span"]}, token)["id"]
 
     holes = [n * every_ms for n in range(1, count + 1)]
+    with_last = sorted(holes + [last_ms])
     lengths = []
     for how, (draft, clips, narrated) in reversed(drafts.items()):
         before_ms = narrated + sum(played_ms(start, length, holes) for _, start, length in clips)
         after_ms = narrated + sum(
-            played_ms(start, length, holes + [last_ms] * (tape == tapes[0])) for tape, start, length in clips)
+            played_ms(start, length, with_last if tape == tapes[0] else holes) for tape, start, length in clips)
         assert timed(f"{name}: show {how}", lambda: call(f"/drafts/{draft}"))["running_ms"] == after_ms
         lengths.append((before_ms, after_ms))
 
