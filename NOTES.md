@@ -6,16 +6,23 @@
 - **Whose is crosstalk?** Either speaker may withdraw it. The audio goes for both, but only the
   withdrawer's words are erased.
 - **What about speech that was never logged?** Nobody can withdraw it until the producer logs a line
-  for it, unless it's in a pause (below). Clips may still use it.
+  for it, unless it's in a pause (below). Clips may still use it. The same goes for a line that the
+  producer has deleted.
 - **How far does erasing go?** The words leave the live database at once. Postgres's old row
   versions, its write-ahead log and its backups are the operator's to expire. Titles and narration
-  are the producer's own words, and aren't erased even if they quote the speaker.
+  are the producer's own words, and aren't erased even if they quote the speaker. Nor is she stopped
+  from logging withdrawn words again under another speaker.
 - **What went out in a broadcast?** The draft as it stood at `aired_at`, is the assumption. If the
   audio was exported earlier, give the time of the export, or a withdrawal in between isn't reported.
+  Should `aired_at` be required? Today one that's left out means now, so an airing that's recorded
+  after a withdrawal, with no time, isn't reported for it.
 - **May a speaker learn that others spoke or withdrew?** Today they can. A refusal can show that
   someone spoke in their pause, and gaps in ids count other people's lines and withdrawals.
 - **Is there one production?** Yes. All editors and producers see everything, and producers are
   trusted, since they assign lines and hand out every token.
+- **Should an account be closed or demoted?** Today it can only be given a new token, which ends the
+  last one. ADMIN_TOKEN only ends when the operator changes it, which doesn't end a token that was
+  handed out for its account, number 1.
 
 ## Rules that must always hold
 1. No draft contains even a millisecond of a withdrawn passage.

@@ -49,7 +49,7 @@ tape, and doesn't include its end.
 | `GET /my/lines` | The caller's own lines |
 | `POST`, `GET /my/withdrawals` | Withdraw `{tape_id, span}`, or list what the caller has withdrawn |
 | `POST`, `GET /accounts` | `{name, role}` |
-| `POST /accounts/:id/token` | A new token, which ends the last one |
+| `POST /accounts/:id/token` | A new token, which ends the last one that this route gave |
 | `POST`, `GET /tapes` | `{title, length_ms}` |
 | `POST`, `GET /tapes/:id/lines` | `{lines: [{speaker_id, span, words}]}` |
 | `DELETE /lines/:id` | Remove a line that was logged wrongly |
@@ -112,8 +112,13 @@ writes, whose token a request has, or how a reply becomes JSON.
 a speaker's lines has words if it overlaps a passage that they've withdrawn.
 
 **Only tested:**
-- The SQL, the JSON, the order of a draft's rows, and the lengths in a list of drafts.
-- Which drafts and airings a report lists, and which withdrawals count as earlier for each.
+- The SQL, the JSON, and the lengths in a list of drafts.
+- That a route cuts the right clip or draft, with all of its items and in their order. The claims
+  about routes would also hold of a reply that left some out.
+- Which drafts and airings a report lists, and which withdrawals count as earlier for each. That
+  includes an export that's made while a withdrawal is being saved.
+- That withdrawn words are in no table, nor in Postgres's statistics.
+- That a speaker's requests store nothing but their withdrawals.
 - Who may use each route, and read each line.
 - That a speaker's replies and refusals are the same, byte for byte, whatever words someone else
   said. How long a reply takes isn't compared. The compiler does check that only two functions of
@@ -122,7 +127,8 @@ a speaker's lines has words if it overlaps a passage that they've withdrawn.
 The tests compare the server with a plain model of two tapes and two episodes, in which lines come
 and go and airings are recorded late. They also try each route as each kind of caller, and inject
 crashes and races. test/full_size.py runs two real servers with a day-long tape, and drafts of 500
-clips from one tape or from 500.
+clips from one tape or from 500. test/many_withdrawals.py reads full drafts under as many as 500,000
+withdrawals, which it adds with psql.
 
 **Size.** Reading a draft reads every withdrawal from its tapes. With 500,000 of those (500 tapes of
 1,000 each), that took 0.7 s by hand, and a page of 20 such drafts took 14 s. A request has 30 s, so
