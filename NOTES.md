@@ -1,28 +1,7 @@
 # Notes
 
 ## Open questions
-- **How short is too short to use?** Under a second. It's `shortest_piece_ms`, and the claims say
-  1000 too. Changing it also changes what past reports say.
-- **Whose is crosstalk?** Either speaker may withdraw it. The audio goes for both, but only the
-  withdrawer's words are erased.
-- **What about speech that was never logged?** Nobody can withdraw it until the producer logs a line
-  for it, unless it's in a pause (below). Clips may still use it. The same goes for a line that the
-  producer has deleted.
-- **How far does erasing go?** The words leave the live database at once. Postgres's old row
-  versions, its write-ahead log and its backups are the operator's to expire. Titles and narration
-  are the producer's own words, and aren't erased even if they quote the speaker. Nor is she stopped
-  from logging withdrawn words again under another speaker.
-- **What went out in a broadcast?** The draft as it stood at `aired_at`, is the assumption. If the
-  audio was exported earlier, give the time of the export, or a withdrawal in between isn't reported.
-  Should `aired_at` be required? Today one that's left out means now, so an airing that's recorded
-  after a withdrawal, with no time, isn't reported for it.
-- **May a speaker learn that others spoke or withdrew?** Today they can. A refusal can show that
-  someone spoke in their pause, and gaps in ids count other people's lines and withdrawals.
-- **Is there one production?** Yes. All editors and producers see everything, and producers are
-  trusted, since they assign lines and hand out every token.
-- **Should an account be closed or demoted?** Today it can only be given a new token, which ends the
-  last one. ADMIN_TOKEN only ends when the operator changes it, which doesn't end a token that was
-  handed out for its account, number 1.
+None.
 
 ## Rules that must always hold
 1. No draft contains even a millisecond of a withdrawn passage.
@@ -35,8 +14,24 @@
    withdrawal affects.
 8. Nothing that a speaker is sent, not even a refusal, depends on the words that anyone else said.
 9. A speaker's requests store nothing but their withdrawals.
+10. If a broadcast's audio was exported with some of a passage in it, that passage's withdrawal
+    reports the broadcast, however much later it went out or was recorded.
+11. The report of an airing that's already recorded doesn't change.
 
 ## Other rules
+- There is one production. All editors and producers see everything, and producers are trusted,
+  since they assign lines and hand out every token.
+- An account is shut by giving it a new token and passing that to nobody. It can't be demoted.
+- A speaker may learn that others spoke or withdrew, from a refusal or a gap in ids, but never
+  their words.
+- A piece under a second is too short to use.
+- Either speaker may withdraw crosstalk. The audio goes for both, but only the withdrawer's words
+  are erased.
+- Speech with no line, or whose line was deleted, can't be withdrawn, except in a pause. Clips may
+  still use it.
+- Withdrawn words leave the live database at once. Old row versions, logs and backups are the
+  operator's to expire. Titles and narration are the producer's own words, and aren't erased even if
+  they quote the speaker. Nor is she stopped from logging withdrawn words under another speaker.
 - A passage may cross its speaker's pauses of up to 10 s, which are withdrawn with it. If it has
   anything that someone else says alone, it's refused whole, and has to be sent in parts.
 - A line that's partly withdrawn loses all of its words, but only the passage's audio is cut. The
@@ -51,9 +46,17 @@
   running time, for the producer to leave out of the next.
 - A draft that has aired is cut like any other.
 - A report of drafts has those that existed at the withdrawal, with their lengths just before and
-  after it. A report of airings also has those that were recorded later, but took place before it.
-- An airing can't be in the future. If its `aired_at` is given, it's taken to have gone out without
-  the withdrawals of the minute before, which may not have been saved yet. So it's reported for them.
+  after it. A report of airings also has those that went out or were recorded later, but were
+  exported before it.
+- An airing needs both `exported_at` and `aired_at`. If either is missing or null, it gets a 400
+  that names a missing field. An `aired_at` in the future gets 400 `in_future`. Otherwise, an
+  `exported_at` that's later than it gets 400 `exported_after_airing`. The two may be equal, and
+  either may be earlier than the draft was saved. A refused airing isn't recorded.
+- `exported_at` alone decides which withdrawals a broadcast went out without: one whose
+  `withdrawn_at` is 60 s before it, or any later, was missed. Those of that minute may not have been
+  saved yet, so even a clean export is reported for them.
+- An airing that was recorded before `exported_at` was required shows none. It's reported for the
+  withdrawals that it was taken to have missed then, by its `aired_at`.
 - A batch of lines is saved whole or not at all. Repeating one under its idempotency key gets 409.
 - A tape lasts up to a day and has up to 20,000 lines, sent 1,000 at a time. A draft has up to 500
   items, and lasts up to a day before it's cut. A batch of lines or a draft is up to 2 MB. A line or a
