@@ -64,6 +64,10 @@ tape, and doesn't include its end.
 | `GET /withdrawals/:id/airings` | Each broadcast in which some of the passage was heard |
 | `GET /healthz` | Whether the server is up. It needs no token |
 
+To shut an account, give it a new token and pass that to nobody. That doesn't end ADMIN_TOKEN, which
+signs in as account 1 until the operator changes it. Nor does changing ADMIN_TOKEN end a token that
+was handed out for account 1.
+
 Narration is named by its position in the draft's `items`, from 0. A list has `items`, and `next` if
 there are more, and takes `?limit=` and `?after=NEXT`. A failure has an `error`, and often a `code`.
 A write may be retried safely under an `Idempotency-Key` header.
