@@ -29,7 +29,8 @@ as $ADMIN_TOKEN /episodes/1/drafts --json '{"items": [
   {"type": "clip", "clip_id": 1},
   {"type": "narration", "script": "Of the owner, she said:", "length_ms": 2000, "about_clip_id": 2},
   {"type": "clip", "clip_id": 2}]}'
-as $ADMIN_TOKEN /drafts/1/airings --json '{}'
+as $ADMIN_TOKEN /drafts/1/airings --json '{
+  "exported_at": "2026-12-01T09:00:00Z", "aired_at": "2026-12-04T18:00:00Z"}'
 
 as $ANN /my/withdrawals --json '{"tape_id": 1, "span": {"start_ms": 10000, "end_ms": 14000}}'
 as $ANN /my/lines                       # Her words are null.
@@ -58,10 +59,10 @@ tape, and doesn't include its end.
 | `POST`, `GET /episodes` | `{title}` |
 | `POST`, `GET /episodes/:id/drafts` | Save an edit as a new draft, or list every edit's running time |
 | `GET /drafts/:id` | The running order. Narration is `intact`, `clip_shortened` or `orphaned` |
-| `POST /drafts/:id/airings`, `GET /airings` | `{aired_at}`, which is now if it's left out |
+| `POST /drafts/:id/airings`, `GET /airings` | `{exported_at, aired_at}`: when the audio was taken from the draft, and when it went out. Both are required |
 | `GET /withdrawals` | Everyone's withdrawals, newest first |
 | `GET /withdrawals/:id/drafts` | Each draft that it shortened: `before_ms`, `after_ms`, `orphaned_narration` and `narration_to_review` |
-| `GET /withdrawals/:id/airings` | Each broadcast in which some of the passage was heard |
+| `GET /withdrawals/:id/airings` | Each broadcast whose audio was exported with some of the passage in it, and its two times |
 | `GET /healthz` | Whether the server is up. It needs no token |
 
 To shut an account, give it a new token and pass that to nobody. That doesn't end ADMIN_TOKEN, which

@@ -5,7 +5,7 @@ import server/scenarios { anonymous }
 import server/two_worlds
 import ./studio {
   log_lines, said, add_episode, add_person, add_tape, arrange, log_clip, log_line, narrate, play,
-  producer, test_keys, with_server,
+  now, post_airing, producer, test_keys, with_server,
 }
 
 with scenarios
@@ -22,7 +22,7 @@ fn set_up_speaker(name: Str) -> Customer {
   episode = add_episode()
   _ = arrange(episode, [narrate(1000)])  // so that narration is tried with and without its clip
   draft = arrange(episode, [narrate(1000, clip), play(clip)])
-  _ = producer().post("/drafts/{draft}/airings", `{}`)
+  expect post_airing(draft, now(), now()).status() == 201
   for n in 0..2 { _ = speaker.withdraw(tape, n * 5000, n * 5000 + 2000) }
   for path in ["/my/lines", "/my/withdrawals"] {
     _ = speaker.client.get("{path}?after={speaker.client.get("{path}?limit=1").text_at("next")}")
@@ -69,7 +69,7 @@ test "a speaker is sent the same replies and refusals, whatever words someone el
     )
 
     draft = arrange(add_episode(), [play(log_clip(tape, 0, 30_000))])
-    _ = producer().post("/drafts/{draft}/airings", `{}`)
+    expect post_airing(draft, now(), now()).status() == 201
     if does_ann_withdraw { expect ann.withdraw(tape, 6000, 7000).status() == 200 }
 
     // A passage's tape and times have to agree, so the made-up writes wouldn't find these.

@@ -152,5 +152,11 @@ pub Migrations is db.Schema {
             and start_ms < new.end_ms and new.start_ms < end_ms and words is not null)
         """,
     ),
+
+    // It's null for the airings that were recorded before this step.
+    db.step(
+      "date_airings_by_export",
+      "alter table airing add exported_at timestamptz check (exported_at <= aired_at)",
+    ),
   ]
 }

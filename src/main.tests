@@ -5,8 +5,8 @@ import json { Json }
 import server/db { Page }
 import server/scenarios { kill, move_clock, start }
 import ./studio {
-  Person, Times, add_episode, add_person, add_tape, arrange, log_clip, log_lines, narrate, play,
-  said, producer, test_keys, with_server, words_at,
+  Person, Times, add_episode, add_person, add_tape, arrange, log_clip, log_lines, narrate, now,
+  play, post_airing, said, producer, test_keys, with_server, words_at,
 }
 
 with scenarios
@@ -224,11 +224,11 @@ fn Model.arrange(edit self, episode: Episode, cuts: [Stretch]) {
 
 fn Model.air(edit self, pick: Pick) {
   draft = @drafts[position(pick, @drafts.size)]
-  expect producer().post("/drafts/{draft.id}/airings", `{}`).status() == 201
+  expect post_airing(draft.id, now(), now()).status() == 201
   @aired.push(draft)
 }
 
-// Records a broadcast that took place just before one of the withdrawals.
+// Records a broadcast whose audio was exported just before one of the withdrawals.
 fn Model.air_earlier(edit self, pick: Pick, missed: Pick) {
   if @withdrawn.is_empty() { return }
   first_missed = position(missed, @withdrawn.size)
@@ -236,8 +236,7 @@ fn Model.air_earlier(edit self, pick: Pick, missed: Pick) {
   for edit clip in draft.clips { clip.ticks = clip.logged.ticks() }
   for each in @withdrawn[..first_missed] { draft.remove(each.passage) }
 
-  body = json.object().put("aired_at", @withdrawn[first_missed].at - 100ms).finish()
-  expect producer().post("/drafts/{draft.id}/airings", body).status() == 201
+  expect post_airing(draft.id, @withdrawn[first_missed].at - 100ms, now()).status() == 201
   @aired.push(draft)
 }
 

@@ -78,6 +78,7 @@ data AffectedAiring is Json {
   episode: Episode,
   draft_id: Int,
   airing_id: Int,
+  exported_at: Moment?,
   aired_at: Moment,
   clip_ids: List<Int>,
 }
@@ -97,6 +98,7 @@ fn effect_on_airing(
     episode: episodes.find(edit tx, staff, draft.episode_id),
     draft_id: draft.id,
     airing_id: airing.id,
+    exported_at: airing.exported_at,
     aired_at: airing.aired_at,
     clip_ids,
   }

@@ -2,8 +2,8 @@ import keys
 import tasks
 import server/scenarios { checkpoint, move_clock, set_peer, wait }
 import ./studio {
-  add_episode, add_person, add_tape, arrange, log_clip, log_line, narrate, play, producer,
-  test_keys, with_server,
+  add_episode, add_person, add_tape, arrange, log_clip, log_line, narrate, now, play, post_airing,
+  producer, test_keys, with_server,
 }
 
 with scenarios
@@ -67,9 +67,11 @@ fn affected_airings(withdrawal: Int) -> List<Int> {
   json.decode<Page<AffectedAiring>>(reply.body).items.map(each => each.airing_id)
 }
 
-fn air(draft: Int, body: Str = `{}`) -> Int {
-  move_clock(1s)
-  producer().post("/drafts/{draft}/airings", body).int_at("id")
+// Broadcasts the draft once every withdrawal so far is surely over. It's exported then too, unless
+// a time is given.
+fn air(draft: Int, exported_at: Moment? = none) -> Int {
+  move_clock(2m)
+  post_airing(draft, exported_at else now(), aired_at: now()).int_at("id")
 }
 
 test "a report has the broadcasts in which the passage was heard, and no others" {
@@ -92,20 +94,19 @@ test "a report has the broadcasts in which the passage was heard, and no others"
   })
 }
 
-// The clock starts on 2027-03-01.
 test "a broadcast that's recorded after a withdrawal is reported if it came first" {
   with_server(() => {
     (ann, tape) = (add_person("Ann"), add_tape())
     log_line(tape, ann, 0, 60_000, "a long answer")
-    withdrawn_at = ann.withdraw(tape, 0, 5000).text_at("withdrawn_at")
+    withdrawn_at = json.parse(ann.withdraw(tape, 0, 5000).body).at("withdrawn_at").decode<Moment>()
     draft = arrange(add_episode(), [play(log_clip(tape, 0, 30_000))])
-    last_year = air(draft, `{"aired_at":"2026-05-01T18:00:00Z"}`)
-    tied = air(draft, json.object().put("aired_at", withdrawn_at).finish())
+    long_ago = now() - 24h * 365
+    last_year = post_airing(draft, long_ago, long_ago).int_at("id")
+    tied = post_airing(draft, withdrawn_at, withdrawn_at).int_at("id")
     _ = air(draft)
     expect affected_airings(1) == [tied, last_year]
 
-    tomorrow = `{"aired_at":"2027-03-02T18:00:00Z"}`
-    expect producer().post("/drafts/{draft}/airings", tomorrow).text_at("code") == "in_future"
+    expect post_airing(draft, now(), aired_at: now() + 24h).text_at("code") == "in_future"
     expect producer().get("/airings").int_at("items.size") == 3
   })
 }
@@ -121,12 +122,12 @@ fn export_during_withdrawal(database_delay: Duration, after: Duration) -> (Bool,
     () => ann.withdraw(tape, 0, 5000).int_at("id"),
     () => {
       wait(after)
-      (Moment.from_ms(checkpoint().at), producer().get("/drafts/{draft}").int_at("running_ms"))
+      (now(), producer().get("/drafts/{draft}").int_at("running_ms"))
     },
   )
 
   set_peer("sql", :ok)
-  airing = air(draft, json.object().put("aired_at", exported_at).finish())
+  airing = air(draft, exported_at)
   (running_ms == 30_000, affected_airings(withdrawal) == [airing])
 }
 
@@ -152,17 +153,14 @@ test "an export that has the passage is reported, however slow the withdrawal" (
   })
 }
 
-test "a broadcast that's dated over a minute after a withdrawal isn't reported" {
+test "a broadcast that's exported over a minute after a withdrawal isn't reported" {
   with_server(() => {
     (ann, tape) = (add_person("Ann"), add_tape())
     log_line(tape, ann, 0, 60_000, "a long answer")
     draft = arrange(add_episode(), [play(log_clip(tape, 0, 30_000))])
     withdrawn_at = json.parse(ann.withdraw(tape, 0, 5000).body).at("withdrawn_at").decode<Moment>()
     move_clock(1h)
-    airings = [1m, 1m + 1ms].map(later => {
-      air(draft, json.object().put("aired_at", withdrawn_at + later).finish())
-    })
-
+    airings = [1m, 1m + 1ms].map(later => air(draft, withdrawn_at + later))
     expect affected_airings(1) == [airings[0]]
   })
 }

@@ -2,7 +2,7 @@
 import json { Json }
 import keys { FakeKeys }
 import server/db { Schema }
-import server/scenarios { Reply, TestClient, as_user }
+import server/scenarios { Reply, TestClient, as_user, checkpoint }
 import server/test_db
 import ./database
 import ./main
@@ -100,3 +100,11 @@ pub fn post_draft(episode: Int, items: [Text]) -> Reply {
 }
 
 pub fn arrange(episode: Int, items: [Text]) -> Int { post_draft(episode, items).int_at("id") }
+
+// The scene's clock, which the database's follows.
+pub fn now() -> Moment { Moment.from_ms(checkpoint().at) }
+
+pub fn post_airing(draft: Int, exported_at: Moment, aired_at: Moment) -> Reply {
+  body = json.object().put("exported_at", exported_at).put("aired_at", aired_at).finish()
+  producer().post("/drafts/{draft}/airings", body)
+}

@@ -3,7 +3,7 @@
 they allow, has speakers withdraw from them all at once, and checks what the editor then sees."""
 from concurrent.futures import ThreadPoolExecutor
 
-from studio import DAY_MS, call, run, span, timed
+from studio import DAY_MS, air, call, run, span, timed
 
 LINES, CLIPS, DRAFTS, SPEAKERS = 20_000, 500, 20, 16
 LINE_MS, CLIP_MS = DAY_MS // LINES, DAY_MS // CLIPS
@@ -32,7 +32,7 @@ def scene():
     items = [{"type": "clip", "clip_id": clip} for clip in clips]
     for _ in range(DRAFTS):
         draft = call(f"/episodes/{episode}/drafts", {"items": items})["id"]
-        assert "id" in call(f"/drafts/{draft}/airings", {})
+        air(draft)
 
     # Each takes 100 ms from the middle of a different line, and so leaves no short fragment.
     lines = [n * 19 % LINES for n in range(WITHDRAWALS)]

@@ -5,7 +5,7 @@ import subprocess
 from bisect import bisect_left
 from functools import cache
 
-from studio import DAY_MS, call, run, span, timed
+from studio import DAY_MS, air, call, run, span, timed
 
 ITEMS = 500
 
@@ -57,7 +57,7 @@ def add_draft(episode, clips, narrated):
     narration = {"type": "narration", "script": "She said", "length_ms": 1, "about_clip_id": ids[0]}
     items = [{"type": "clip", "clip_id": id} for id in ids] + [narration] * narrated
     draft = call(f"/episodes/{episode}/drafts", {"items": items})["id"]
-    assert "id" in call(f"/drafts/{draft}/airings", {})
+    air(draft)
     return draft
 
 

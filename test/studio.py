@@ -47,6 +47,12 @@ def span(start_ms, length_ms):
     return {"start_ms": start_ms, "end_ms": start_ms + length_ms}
 
 
+def air(draft):
+    """Records a broadcast that was exported before any withdrawal."""
+    times = {"exported_at": "2020-05-01T09:00:00Z", "aired_at": "2020-05-04T18:00:00Z"}
+    assert "id" in call(f"/drafts/{draft}/airings", times)
+
+
 def run(scene, copies=1):
     servers = [
         subprocess.Popen([os.environ["PROGRAM"]], env={**os.environ, "PORT": str(port), "ADMIN_TOKEN": ADMIN})

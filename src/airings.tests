@@ -1,0 +1,109 @@
+import keys
+import server/scenarios { move_clock }
+import ./studio {
+  add_episode, add_person, add_tape, arrange, log_clip, log_line, now, play, post_airing, producer,
+  test_keys, with_server,
+}
+
+with scenarios
+with Keys, keys.KeyChecks = test_keys()
+
+const day = 24h
+
+// Draft 1 is clip 1, which has Ann's line. The scene runs a week after she withdraws that, and is
+// given the time when she did.
+fn a_week_after_withdrawal(scene: fn(Moment)) {
+  with_server(() => {
+    (ann, tape) = (add_person("Ann"), add_tape())
+    log_line(tape, ann, 10_000, 14_000, "I never liked him.")
+    _ = arrange(add_episode(), [play(log_clip(tape, 0, 30_000))])
+    withdrawal = json.parse(ann.withdraw(tape, 10_000, 14_000).body)
+    move_clock(day * 7)
+    scene(withdrawal.at("withdrawn_at").decode<Moment>())
+  })
+}
+
+// These aren't the server's own types, so they also hold its JSON to the names in README.md.
+data Listed is Json { id: Int, exported_at: Moment, aired_at: Moment }
+data Reported is Json { airing_id: Int, exported_at: Moment, aired_at: Moment, clip_ids: List<Int> }
+
+fn listed() -> List<Listed> {
+  json.decode<Page<Listed>>(producer().get("/airings").body).items
+}
+
+fn reported() -> List<Reported> {
+  json.decode<Page<Reported>>(producer().get("/withdrawals/1/airings").body).items
+}
+
+test "a broadcast that was exported before a withdrawal is reported, though it went out after" {
+  a_week_after_withdrawal(withdrawn_at => {
+    (exported_at, aired_at) = (withdrawn_at - day * 2, withdrawn_at + day * 2)
+    expect post_airing(1, exported_at, aired_at).status() == 201
+    expect reported() == [Reported { airing_id: 1, exported_at, aired_at, clip_ids: [1] }]
+    expect listed() == [Listed { id: 1, exported_at, aired_at }]
+  })
+}
+
+test "a broadcast that was exported a day after a withdrawal isn't reported" {
+  a_week_after_withdrawal(withdrawn_at => {
+    expect post_airing(1, withdrawn_at + day, withdrawn_at + day * 2).status() == 201
+    expect reported().is_empty()
+  })
+}
+
+test "the minute of doubt counts back from the export" {
+  a_week_after_withdrawal(withdrawn_at => {
+    for later in [60s, 60s + 1ms] {
+      expect post_airing(1, withdrawn_at + later, withdrawn_at + day * 2).status() == 201
+    }
+
+    expect reported().map(each => each.airing_id) == [1]
+  })
+}
+
+test "each broadcast of one export is reported" {
+  a_week_after_withdrawal(withdrawn_at => {
+    for aired_at in [withdrawn_at - day, withdrawn_at + day * 3] {
+      expect post_airing(1, withdrawn_at - day * 2, aired_at).status() == 201
+    }
+
+    expect reported().map(each => each.airing_id) == [2, 1]
+  })
+}
+
+// Each body, and a field that it lacks. The clock starts on 2027-03-01.
+const incomplete: List<(Text, Text)> = [
+  (`{}`, "exported_at"),
+  (`{"aired_at":"2027-03-03T18:00:00Z"}`, "exported_at"),
+  (`{"exported_at":"2027-03-03T18:00:00Z"}`, "aired_at"),
+  (`{"exported_at":null,"aired_at":"2027-03-03T18:00:00Z"}`, "exported_at"),
+  (`{"exported_at":"2027-03-03T18:00:00Z","aired_at":null}`, "aired_at"),
+]
+
+test "an airing that lacks either time is refused, and told which" {
+  a_week_after_withdrawal(_ => {
+    for (body, missing) in incomplete {
+      reply = producer().post("/drafts/1/airings", body)
+      expect reply.status() == 400 and reply.text_at("error").contains(missing)
+    }
+
+    expect listed().is_empty()
+  })
+}
+
+fn refusal(exported_at: Moment, aired_at: Moment) -> Text {
+  reply = post_airing(1, exported_at, aired_at)
+  expect reply.status() == 400
+  reply.text_at("code")
+}
+
+test "an airing can't be in the future, or come before its export" {
+  a_week_after_withdrawal(_ => {
+    (yesterday, tomorrow) = (now() - day, now() + day)
+    expect refusal(exported_at: yesterday + 1ms, aired_at: yesterday) == "exported_after_airing"
+    expect refusal(exported_at: tomorrow, aired_at: yesterday) == "exported_after_airing"
+    expect refusal(exported_at: tomorrow + day, aired_at: tomorrow) == "in_future"
+    expect post_airing(1, yesterday, yesterday).status() == 201
+    expect listed() == [Listed { id: 1, exported_at: yesterday, aired_at: yesterday }]
+  })
+}
