@@ -130,7 +130,7 @@ a speaker's lines has words if it overlaps a passage that they've withdrawn.
   src/access.stet use the opt-out for reading other people's rows.
 
 The tests compare the server with a plain model of two tapes and two episodes, in which lines come
-and go and airings are recorded late. They also try each route as each kind of caller, and inject
+and go, and exported audio goes out long after. They also try each route as each kind of caller, and inject
 crashes and races. test/full_size.py runs two real servers with a day-long tape, and drafts of 500
 clips from one tape or from 500. test/many_withdrawals.py reads full drafts under as many as 500,000
 withdrawals, which it adds with psql.

@@ -98,7 +98,14 @@ data DraftReport is Json {
   narration_to_review: List<Int>,
 }
 
-data AiringReport is Json { episode: Named, draft_id: Int, airing_id: Int, clip_ids: List<Int> }
+data AiringReport is Json {
+  episode: Named,
+  draft_id: Int,
+  airing_id: Int,
+  exported_at: Moment,
+  aired_at: Moment,
+  clip_ids: List<Int>,
+}
 
 fn oldest_first<T: Json + Owned + Copy>(path: Str) -> List<T> {
   json.decode<Page<T>>(producer().get(path).body).items.reversed()
@@ -153,6 +160,10 @@ data ModelLine { id: Int, speaker: Speaker, stretch: Stretch, words: Text }
 
 data ModelWithdrawal { speaker: Speaker, passage: Stretch, at: Moment, drafts: List<DraftReport> }
 
+// Exported audio is a copy of a draft, which no later withdrawal reaches.
+data Export { audio: ModelDraft, at: Moment }
+data Broadcast { export: Export, at: Moment }
+
 // Each method does the same to the server and to the model.
 type Model {
   people: List<Person>,
@@ -160,7 +171,8 @@ type Model {
   batches_sent: Int = 0,
   withdrawn: List<ModelWithdrawal> = [],
   drafts: List<ModelDraft> = [],
-  aired: List<ModelDraft> = [],
+  exports: List<Export> = [],
+  aired: List<Broadcast> = [],
 }
 
 fn Model.speaks(self, speaker: Speaker, tape: Tape, tick: Int) -> Bool {
@@ -222,10 +234,21 @@ fn Model.arrange(edit self, episode: Episode, cuts: [Stretch]) {
   @drafts.push(draft)
 }
 
+// The server only hears of an export once it's broadcast.
+fn Model.export(edit self, pick: Pick) {
+  @exports.push(Export { audio: @drafts[position(pick, @drafts.size)], at: now() })
+}
+
+fn Model.air_export(edit self, pick: Pick) {
+  export = @exports[position(pick, @exports.size)]
+  at = now()
+  expect post_airing(export.audio.id, export.at, at).status() == 201
+  @aired.push(Broadcast { export, at })
+}
+
 fn Model.air(edit self, pick: Pick) {
-  draft = @drafts[position(pick, @drafts.size)]
-  expect post_airing(draft.id, now(), now()).status() == 201
-  @aired.push(draft)
+  @export(pick)
+  @air_export(0)
 }
 
 // Records a broadcast whose audio was exported just before one of the withdrawals.
@@ -236,8 +259,8 @@ fn Model.air_earlier(edit self, pick: Pick, missed: Pick) {
   for edit clip in draft.clips { clip.ticks = clip.logged.ticks() }
   for each in @withdrawn[..first_missed] { draft.remove(each.passage) }
 
-  expect post_airing(draft.id, @withdrawn[first_missed].at - 100ms, now()).status() == 201
-  @aired.push(draft)
+  @exports.push(Export { audio: draft, at: @withdrawn[first_missed].at - 100ms })
+  @air_export(0)
 }
 
 // Generated passages are often refused, and a whole line never is.
@@ -280,11 +303,18 @@ fn Model.withdraw(edit self, speaker: Speaker, passage: Stretch) {
 fn Model.expect_reports(self, id: Int) {
   withdrawal = @withdrawn[id - 1]
   var heard = List<AiringReport>()
-  for at, draft in @aired {
-    (episode, clip_ids) =
-      (Named { id: draft.episode.id() }, draft.clips_playing(withdrawal.passage))
+  for at, broadcast in @aired {
+    audio = broadcast.export.audio
+    clip_ids = audio.clips_playing(withdrawal.passage)
     if clip_ids.is_empty() { continue }
-    heard.push(AiringReport { episode, draft_id: draft.id, airing_id: at + 1, clip_ids })
+    heard.push(AiringReport {
+      episode: Named { id: audio.episode.id() },
+      draft_id: audio.id,
+      airing_id: at + 1,
+      exported_at: broadcast.export.at,
+      aired_at: broadcast.at,
+      clip_ids,
+    })
   }
 
   expect oldest_first<DraftReport>("/withdrawals/{id}/drafts") == withdrawal.drafts
@@ -328,6 +358,8 @@ type Action =
   | log(Speaker, Stretch)
   | delete_line(Pick)
   | arrange(Episode, Cut, Cut)
+  | export(Pick)
+  | air_export(Pick)
   | air(Pick)
   | air_earlier(Pick, Pick)
   | withdraw(Speaker, Stretch)
@@ -357,6 +389,8 @@ fn compare(actions: [Action]) {
       move_clock(2m)  // so that each withdrawal is surely over before the next step
       match action {
         :arrange(episode, one, other) => model.arrange(episode, [one, other])
+        :export(pick) => model.export(pick)
+        :air_export(pick) => model.air_export(pick)
         :air(pick) => model.air(pick)
         :air_earlier(pick, missed) => model.air_earlier(pick, missed)
         :log(speaker, stretch) => model.log(speaker, stretch)
@@ -436,6 +470,22 @@ test "the model agrees on broadcasts that are recorded late, between withdrawals
       :air_earlier(0, 1),
       :air_earlier(1, 2),
       :withdraw(:bo, on(:dock, 2, 4)),
+    ]
+  )
+}
+
+test "the model agrees on exports that go out after later withdrawals, and are repeated" {
+  compare(
+    opening + [
+      :withdraw(:ann, on(:mill, 1, 3)),
+      :export(0),
+      :withdraw(:ann, on(:mill, 0, 0)),  // The export had already lost this fragment.
+      :withdraw(:bo, on(:dock, 0, 2)),
+      :export(0),
+      :air_export(1),
+      :withdraw(:bo, on(:dock, 2, 4)),
+      :air_export(0),
+      :air_export(1),
     ]
   )
 }
