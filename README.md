@@ -133,7 +133,7 @@ The tests compare the server with a plain model of two tapes and two episodes, i
 and go, and exported audio goes out long after. They also try each route as each kind of caller, and inject
 crashes and races. test/full_size.py runs two real servers with a day-long tape, and drafts of 500
 clips from one tape or from 500. test/many_withdrawals.py reads full drafts under as many as 500,000
-withdrawals, which it adds with psql.
+withdrawals, which it adds with psql. test/readme_example.py runs the example above.
 
 **Size.** Reading a draft reads every withdrawal from its tapes. With 500,000 of those (500 tapes of
 1,000 each), that took 0.7 s by hand, and a page of 20 such drafts took 14 s. A request has 30 s, so
