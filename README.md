@@ -99,7 +99,9 @@ the same function, which is proved to ask about all of its tapes.
   saving a draft is proved to refuse any other.
 
 For an airing, the clips that are named are just those with a piece that overlaps the passage, in the
-cut that it's given. Choosing that cut is only tested.
+cut that it's given. A cut from earlier than the export names every clip that the export's would, so
+counting a doubtful withdrawal as missed never hides a broadcast. Choosing the cut from `exported_at`
+is only tested.
 
 **Proved,** of withdrawing, given the lines and earlier withdrawals that the database returns:
 - A passage is a speaker's own exactly when it begins and ends in their lines, has no millisecond
@@ -114,7 +116,8 @@ cut that it's given. Choosing that cut is only tested.
 writes, whose token a request has, or how a reply becomes JSON.
 
 **Checked by the database,** at every commit: a withdrawal is never changed or deleted, and none of
-a speaker's lines has words if it overlaps a passage that they've withdrawn.
+a speaker's lines has words if it overlaps a passage that they've withdrawn. No airing's
+`exported_at` is later than its `aired_at`.
 
 **Only tested:**
 - The SQL, the JSON, and the lengths in a list of drafts.
@@ -122,6 +125,8 @@ a speaker's lines has words if it overlaps a passage that they've withdrawn.
   about routes would also hold of a reply that left some out.
 - Which drafts and airings a report lists, and which withdrawals count as earlier for each. That
   includes an export that's made while a withdrawal is being saved.
+- Which times an airing is refused for, and that airings with no `exported_at` are reported as they
+  were before it was required.
 - That withdrawn words are in no table, nor in Postgres's statistics.
 - That a speaker's requests store nothing but their withdrawals.
 - Who may use each route, and read each line.

@@ -175,3 +175,27 @@ pub fn RunningOrder.clips_that_play(self, passage: Withdrawal) -> List<Int> {
 
   ids
 }
+
+// A clip that plays some of a passage also does so under fewer withdrawals.
+pub proof fn fewer_cuts_play_more(
+  items: [Item],
+  fewer: [Withdrawal],
+  more: [Withdrawal],
+  passage: Withdrawal,
+) {
+  require every each in fewer { more.has(each) }
+  claim if lay_out(items, fewer) returns longer and lay_out(items, more) returns shorter {
+    every id in shorter.clips_that_play(passage) { longer.clips_that_play(passage).has(id) }
+  }
+
+  prove if lay_out(items, fewer) returns longer and lay_out(items, more) returns shorter {
+    every i in 0..items.size {
+      if shorter.slots[i].content is :clip(short) {
+        longer.slots[i].content is :clip(long)
+          and long.clip_id == short.clip_id
+          and long.tape_id == short.tape_id
+          and spans.fit_in(short.pieces, long.pieces)
+      }
+    }
+  }
+}
