@@ -65,6 +65,9 @@ tape, and doesn't include its end.
 | `GET /withdrawals/:id/airings` | Each broadcast whose audio was exported with some of the passage in it, and its two times |
 | `GET /healthz` | Whether the server is up. It needs no token |
 
+A broadcast is also reported for the withdrawals of the minute before its `exported_at`, which may
+not have been saved yet. An airing that was recorded before `exported_at` was required shows none.
+
 To shut an account, give it a new token and pass that to nobody. That doesn't end ADMIN_TOKEN, which
 signs in as account 1 until the operator changes it. Nor does changing ADMIN_TOKEN end a token that
 was handed out for account 1.
@@ -100,8 +103,8 @@ the same function, which is proved to ask about all of its tapes.
 
 For an airing, the clips that are named are just those with a piece that overlaps the passage, in the
 cut that it's given. A cut from earlier than the export names every clip that the export's would, so
-counting a doubtful withdrawal as missed never hides a broadcast. Choosing the cut from `exported_at`
-is only tested.
+counting a doubtful withdrawal as missed leaves no clip out. Choosing the cut from `exported_at` is
+only tested.
 
 **Proved,** of withdrawing, given the lines and earlier withdrawals that the database returns:
 - A passage is a speaker's own exactly when it begins and ends in their lines, has no millisecond
@@ -135,10 +138,10 @@ a speaker's lines has words if it overlaps a passage that they've withdrawn. No 
   src/access.stet use the opt-out for reading other people's rows.
 
 The tests compare the server with a plain model of two tapes and two episodes, in which lines come
-and go, and exported audio goes out long after. They also try each route as each kind of caller, and inject
-crashes and races. test/full_size.py runs two real servers with a day-long tape, and drafts of 500
-clips from one tape or from 500. test/many_withdrawals.py reads full drafts under as many as 500,000
-withdrawals, which it adds with psql. test/readme_example.py runs the example above.
+and go, and exported audio goes out long after. They also try each route as each kind of caller, and
+inject crashes and races. test/full_size.py runs two real servers with a day-long tape, and drafts of
+500 clips from one tape or from 500. test/many_withdrawals.py reads full drafts under as many as
+500,000 withdrawals, which it adds with psql. test/readme_example.py runs the example above.
 
 **Size.** Reading a draft reads every withdrawal from its tapes. With 500,000 of those (500 tapes of
 1,000 each), that took 0.7 s by hand, and a page of 20 such drafts took 14 s. A request has 30 s, so
