@@ -13,10 +13,13 @@ None.
 7. The editor is shown every new running time, orphaned narration and aired episode that a
    withdrawal affects.
 8. Nothing that a speaker is sent, not even a refusal, depends on the words that anyone else said.
-9. A speaker's requests store nothing but their withdrawals.
+9. A speaker's requests store nothing but their withdrawals and retractions.
 10. If a broadcast's audio was exported with some of a passage in it, that passage's withdrawal
     reports the broadcast, however much later it went out or was recorded.
 11. The report of an airing that's already recorded doesn't change.
+12. Once I've retracted a stretch, none of my lines that overlap it has words, and no draft has a
+    millisecond of them that's inside it, whenever they were logged.
+13. A retraction never takes a millisecond that someone else is then logged as saying alone.
 
 ## Other rules
 - There is one production. All editors and producers see everything, and producers are trusted,
@@ -33,12 +36,28 @@ None.
   operator's to expire. Titles and narration are the producer's own words, and aren't erased even if
   they quote the speaker. Nor is she stopped from logging withdrawn words under another speaker.
 - A passage may cross its speaker's pauses of up to 10 s, which are withdrawn with it. If it has
-  anything that someone else says alone, it's refused whole, and has to be sent in parts.
+  anything that someone else says alone, it's refused whole, and has to be sent in parts or
+  retracted.
 - A line that's partly withdrawn loses all of its words, but only the passage's audio is cut. The
   producer may log the rest as a new line. A line of that speaker's that overlaps the passage gets 409.
 - A withdrawal can't be undone. Sending a passage that's inside one of the speaker's earlier ones
   returns that one. Both replies are 200. Its idempotency key is ignored.
 - After 1,000 withdrawals from one tape, a speaker can only withdraw from it a whole line at a time.
+  A retraction's withdrawals count toward that limit, which never stops them.
+- A retraction's stretch may run past its tape's end, but like any span it ends within a day. Its
+  passages are the longest ones in it that are the speaker's own, less any that's inside a single
+  earlier withdrawal of theirs. They're withdrawn in tape order, at one time, and all or none. There
+  may be none, and then its reports are empty.
+- A retraction can't be undone. A stretch that's inside one of the speaker's earlier ones on that
+  tape returns the oldest such. Otherwise, one with no line of theirs gets 403 `not_your_words`.
+  Otherwise, after 100 on that tape, it gets 409 `too_many_retractions`. Idempotency keys are ignored.
+- A preview is refused as the retraction would be, and stores nothing. It lists only what would
+  newly go, so it leaves out a line that has lost its words already.
+- A line that's logged over its speaker's retraction is stored without its words. With that batch,
+  each retraction that it meets has its passages worked out again and withdrawn, oldest first. Those
+  withdrawals have no `retraction_id`, and aren't in the retraction's count or reports. Deleting the
+  line doesn't undo them. A line over a passage that its speaker withdrew before the batch gets 409.
+- A retraction's reports treat its passages as one withdrawal. Each passage also has its own.
 - A clip lasts at least a second, and has no label. One that's logged over a withdrawn passage is
   accepted, and cut.
 - Tapes, clips, drafts and airings can't be changed or deleted. A new edit is a new draft.
