@@ -1,5 +1,7 @@
-// Decides whether a passage of a tape is a speaker's own, and so is theirs to withdraw.
+// Decides whether a passage of a tape is a speaker's own, and so is theirs to withdraw. It also
+// finds such passages in a stretch that they retract.
 import sql { Row }
+import ./span_index { SpanIndex }
 import ./spans { Span }
 
 // Who speaks in a line and when, without its words.
@@ -91,5 +93,147 @@ proof fn is_silent(gap: Span, speaker_id: Int, passage: Span, turns: [Turn]) {
   claim every turn in turns { gap.avoids([turn.span]) } by {
     spec first = max(gap.start_ms, turn.span.start_ms)
     prove not (gap.has(first) and turn.span.has(first))
+  }
+}
+
+// Who speaks when. It's worked out once for a batch of lines, which may meet many retractions.
+pub type Talk { pub readonly turns: [Turn], by_speaker: Map<Int, List<Turn>>, anyone: SpanIndex }
+  claim every turn in @turns {
+    @by_speaker.get(turn.speaker_id) is some(own) and own.has(turn)
+  }
+  claim every speaker_id, own in @by_speaker {
+    every turn in own { turn.speaker_id == speaker_id and @turns.has(turn) }
+  }
+
+  claim @anyone.spans == @turns.map(turn => turn.span)
+
+pub fn Talk.new(turns: [Turn]) -> Talk {
+  claim result.turns == turns
+
+  by_speaker = turns.group_by(turn => turn.speaker_id)
+  Talk { turns, by_speaker, anyone: SpanIndex(turns.map(turn => turn.span)) }
+}
+
+fn Talk.spans_of(self, speaker_id: Int) -> List<Span> {
+  claim every span: Span {
+    span.avoids(result) == not speaks_during(speaker_id, span, @turns)
+  }
+
+  claim every ms: Int {
+    spans.covers(result, ms) == speaks_at(speaker_id, ms, @turns)
+  }
+
+  own = @by_speaker.get(speaker_id) else return []
+  own.map(turn => turn.span)
+}
+
+// Returns the longest passages inside the stretch that are the speaker's own.
+pub fn Talk.own_passages(self, speaker_id: Int, stretch: Span) -> List<Span> {
+  claim spans.are_in_order(result)
+  claim every passage in result {
+    passage.is_inside(stretch) and belongs_to(speaker_id, passage, @turns)
+  }
+
+  claim every other: Span {
+    if other.is_inside(stretch) and belongs_to(speaker_id, other, @turns) {
+      any passage in result { other.is_inside(passage) }
+    }
+  }
+
+  // Nothing that the speaker says in the stretch is left behind.
+  claim every ms: Int {
+    if stretch.has(ms) and speaks_at(speaker_id, ms, @turns) { spans.covers(result, ms) }
+  }
+
+  // Nobody loses a millisecond that they had to themselves.
+  claim every turn in @turns {
+    every ms: Int {
+      if spans.covers(result, ms) and turn.span.has(ms) { speaks_at(speaker_id, ms, @turns) }
+    }
+  }
+
+  gaps = stretch.without(@spans_of(speaker_id))
+  breaks = gaps.filter(gap => not is_pause(gap, stretch) or @anyone.overlaps(gap))
+  passages = stretch.without(breaks)
+  prove are_gaps(gaps, speaker_id, stretch, @turns)
+  prove are_breaks(breaks, gaps, stretch, @turns)
+  prove every passage in passages { belongs_to(speaker_id, passage, @turns) } by {
+    spans.are_apart(passages)
+    prove not stretch.has(passage.start_ms - 1) or spans.covers(breaks, passage.start_ms - 1)
+    prove not stretch.has(passage.end_ms) or spans.covers(breaks, passage.end_ms)
+    is_own_between_breaks(passage, speaker_id, stretch, @turns, gaps, breaks)
+  }
+
+  prove every other: Span {
+    if other.is_inside(stretch) and belongs_to(speaker_id, other, @turns) { other.avoids(breaks) }
+  } by {
+    has_no_break(other, speaker_id, stretch, @turns, gaps, breaks)
+  }
+
+  prove every ms: Int {
+    not (spans.covers(breaks, ms) and speaks_at(speaker_id, ms, @turns))
+  }
+
+  passages
+}
+
+// These are all the parts of the stretch in which the speaker says nothing.
+spec fn are_gaps(gaps: [Span], speaker_id: Int, stretch: Span, turns: [Turn]) -> Bool {
+  spans.are_in_order(gaps)
+    and every gap in gaps { not speaks_during(speaker_id, gap, turns) }
+    and every ms: Int {
+      if stretch.has(ms) { spans.covers(gaps, ms) or speaks_at(speaker_id, ms, turns) }
+    }
+    and every quiet: Span {
+      if quiet.is_inside(stretch) and not speaks_during(speaker_id, quiet, turns) {
+        any gap in gaps { quiet.is_inside(gap) }
+      }
+    }
+}
+
+// These are the gaps that no passage may cross.
+spec fn are_breaks(breaks: [Span], gaps: [Span], stretch: Span, turns: [Turn]) -> Bool {
+  every gap in breaks { gaps.has(gap) } and every gap in gaps {
+    breaks.has(gap)
+      == not (is_pause(gap, stretch) and every turn in turns { gap.avoids([turn.span]) })
+  }
+}
+
+proof fn is_own_between_breaks(
+  passage: Span,
+  speaker_id: Int,
+  stretch: Span,
+  turns: [Turn],
+  gaps: [Span],
+  breaks: [Span],
+) {
+  require are_gaps(gaps, speaker_id, stretch, turns), are_breaks(breaks, gaps, stretch, turns)
+  require passage.is_inside(stretch), passage.avoids(breaks)
+  require not stretch.has(passage.start_ms - 1) or spans.covers(breaks, passage.start_ms - 1)
+  require not stretch.has(passage.end_ms) or spans.covers(breaks, passage.end_ms)
+  claim belongs_to(speaker_id, passage, turns)
+
+  spans.are_apart(gaps)
+  prove not spans.covers(gaps, passage.start_ms)
+  prove not spans.covers(gaps, passage.end_ms - 1)
+}
+
+proof fn has_no_break(
+  passage: Span,
+  speaker_id: Int,
+  stretch: Span,
+  turns: [Turn],
+  gaps: [Span],
+  breaks: [Span],
+) {
+  require are_gaps(gaps, speaker_id, stretch, turns), are_breaks(breaks, gaps, stretch, turns)
+  require passage.is_inside(stretch), belongs_to(speaker_id, passage, turns)
+  claim passage.avoids(breaks)
+
+  prove every gap in gaps {
+    if not passage.avoids([gap]) { not breaks.has(gap) }
+  } by {
+    prove is_pause(gap, passage)
+    is_silent(gap, speaker_id, passage, turns)
   }
 }

@@ -69,6 +69,18 @@ pub proof fn are_the_same(a: [Span], b: [Span]) {
   if a.size > 0 and b.size > 0 { are_the_same(a[..a.size - 1], b[..b.size - 1]) }
 }
 
+// No two stretches in such a list overlap or touch.
+pub proof fn are_apart(spans: [Span]) {
+  require are_in_order(spans)
+  claim every a in spans {
+    every b in spans { a == b or a.end_ms < b.start_ms or b.end_ms < a.start_ms }
+  }
+
+  prove every i in 0..spans.size {
+    every j in i + 1..spans.size { spans[i].end_ms < spans[j].start_ms }
+  }
+}
+
 // Returns the parts of this span that no hole covers. The holes may overlap, and be in any order.
 pub fn Span.without(self, holes: [Span]) -> List<Span> {
   claim every part in result { part.is_inside(self) and part.avoids(holes) }
