@@ -144,6 +144,27 @@ pub fn last_withdrawal_id(edit tx: Tx) -> Int {
   row.required(tx.one<Int>("select coalesce(max(id), 0) from {all}"))
 }
 
+// ## Retractions
+
+pub type Retractions {}
+
+Retractions is tables.OfMember {
+  name = "retraction"
+  member_column = "speaker_id"
+}
+
+pub fn retractions(staff: Staff<Text>) -> sql.Rows<Retractions> {
+  Retractions.whole().for_staff(staff).read_only()
+}
+
+pub fn own_retractions(speaker: SignedIn<Text>) -> sql.Rows<Retractions> {
+  Retractions.readable(speaker.owner())
+}
+
+pub fn writable_retractions(speaker: SignedIn<Text>) -> sql.Writable<Retractions> {
+  Retractions.writable(speaker.owner())
+}
+
 // ## Clips
 
 pub type Clips {}

@@ -11,7 +11,7 @@ import ./studio {
 with scenarios
 with Keys, keys.KeyChecks = test_keys()
 
-// A speaker who has been recorded and broadcast, and has withdrawn two passages.
+// A speaker who has been recorded and broadcast, and has made two withdrawals and two retractions.
 fn set_up_speaker(name: Str) -> Customer {
   (speaker, editor, tape) = (add_person(name), add_person("Editor", "editor"), add_tape())
   for n in 0..4 {
@@ -24,7 +24,11 @@ fn set_up_speaker(name: Str) -> Customer {
   draft = arrange(episode, [narrate(1000, clip), play(clip)])
   expect post_airing(draft, now(), now()).status() == 201
   for n in 0..2 { _ = speaker.withdraw(tape, n * 5000, n * 5000 + 2000) }
-  for path in ["/my/lines", "/my/withdrawals"] {
+  for n in 0..2 {
+    _ = speaker.retract(tape, 10_000 + n * 2000, 11_000 + n * 2000)
+  }
+
+  for path in ["/my/lines", "/my/withdrawals", "/my/retractions"] {
     _ = speaker.client.get("{path}?after={speaker.client.get("{path}?limit=1").text_at("next")}")
   }
 
@@ -33,9 +37,9 @@ fn set_up_speaker(name: Str) -> Customer {
     staff: [producer(), editor.client],
     staff_only: [
       "/accounts/*", "/airings", "/clips/*", "/drafts/*", "/episodes/*", "/lines/*", "/tapes/*",
-      "/withdrawals/*",
+      "/withdrawals/*", "/retractions/*",
     ],
-    refused: [(editor.client, "POST PUT PATCH DELETE /* except /my/withdrawals")],
+    refused: [(editor.client, "POST PUT PATCH DELETE /* except /my/withdrawals /my/retractions")],
   }
 }
 
@@ -82,7 +86,11 @@ test "a speaker is sent the same replies and refusals, whatever words someone el
       expect bo.withdraw(tape, start_ms, end_ms).status() == 200
     }
 
-    for path in ["/my/lines", "/my/withdrawals"] {
+    expect bo.retract(tape, 20_000, 25_000).status() == 403
+    expect cy.retract(tape, 0, 60_000).status() == 403
+    for end_ms in [7000, 60_000] { expect bo.retract(tape, 0, end_ms).status() == 200 }
+
+    for path in ["/my/lines", "/my/withdrawals", "/my/retractions"] {
       _ = bo.client.get("{path}?after={bo.client.get("{path}?limit=1").text_at("next")}")
     }
   })

@@ -158,5 +158,50 @@ pub Migrations is db.Schema {
       "date_airings_by_export",
       "alter table airing add exported_at timestamptz check (exported_at <= aired_at)",
     ),
+    db.step(
+      "create_retraction",
+      """
+        create table retraction (
+          id bigserial primary key,
+          tape_id bigint not null references tape,
+          speaker_id bigint not null references account,
+          start_ms bigint not null,
+          end_ms bigint not null,
+          withdrawn_at timestamptz not null default now(),
+          passage_count bigint not null check (passage_count >= 0),
+          unique (speaker_id, id),
+          check (0 <= start_ms and start_ms < end_ms));
+        create index retraction_by_tape on retraction (tape_id, speaker_id);
+        alter table withdrawal add retraction_id bigint,
+          add foreign key (speaker_id, retraction_id) references retraction (speaker_id, id);
+        create index withdrawal_by_retraction on withdrawal (retraction_id, id)
+          where retraction_id is not null
+        """,
+    ),
+    db_rules.on_update("retraction_never_changes", "retraction", "false"),
+    db_rules.on_delete("retraction_is_final", "retraction", "false"),
+
+    // With line_can_only_be_erased, these keep a speaker's words out of what they've retracted.
+    db_rules.on_insert(
+      "retraction_leaves_no_words",
+      "retraction",
+      """
+        not exists (
+          select 1 from line
+          where tape_id = new.tape_id and speaker_id = new.speaker_id
+            and start_ms < new.end_ms and new.start_ms < end_ms and words is not null)
+        """,
+    ),
+    db_rules.on_insert(
+      "retracted_words_stay_out",
+      "line",
+      """
+        new.words is null or not exists (
+          select 1 from retraction
+          where tape_id = new.tape_id and speaker_id = new.speaker_id
+            and start_ms < new.end_ms and new.start_ms < end_ms)
+        """,
+      message: "A line is in a stretch that its speaker has retracted.",
+    ),
   ]
 }

@@ -18,6 +18,7 @@ import ./drafts
 import ./episodes
 import ./ownership
 import ./reports
+import ./retractions
 import ./tapes
 import ./transcripts
 import ./withdrawals
@@ -32,8 +33,18 @@ claim before withdrawals.save(_, speaker, tape_id, passage) inside db.change {
   }
 }
 
-claim never uses access.writable_withdrawals except [withdrawals.save]
-claim never uses access.erase_own_words except [withdrawals.save]
+claim before retractions.save(_, speaker, tape_id, stretch, passages) inside db.change {
+  any access.turns_during(_, tape_read, span_read) returned turns {
+    tape_read == tape_id and span_read == stretch and every passage in passages {
+      passage.is_inside(stretch)
+        and ownership.belongs_to(access.account_id(speaker), passage, turns)
+    }
+  }
+}
+
+claim never uses access.writable_withdrawals except [withdrawals.save, retractions.save]
+claim never uses access.erase_own_words except [withdrawals.save, retractions.save]
+claim never uses access.writable_retractions except [retractions.save]
 
 // A speaker's request reads other people's rows in just these two, and neither returns any words.
 claim never uses owned.Whole.any_owner_read except [access.turns_during, access.last_withdrawal_id]
@@ -43,6 +54,7 @@ fn add_routes(edit router: http.Router<Text>) {
   tapes.add_routes(edit router)
   transcripts.add_routes(edit router)
   withdrawals.add_routes(edit router)
+  retractions.add_routes(edit router)
   clips.add_routes(edit router)
   episodes.add_routes(edit router)
   drafts.add_routes(edit router)

@@ -67,9 +67,16 @@ pub fn words_at(client: TestClient, path: Str) -> List<Text> {
   words
 }
 
+fn span_on(tape: Int, start_ms: Int, end_ms: Int) -> Text {
+  json.object().put("tape_id", tape).put("span", Times { start_ms, end_ms }).finish()
+}
+
 pub fn Person.withdraw(self, tape: Int, start_ms: Int, end_ms: Int) -> Reply {
-  body = json.object().put("tape_id", tape).put("span", Times { start_ms, end_ms }).finish()
-  @client.post("/my/withdrawals", body)
+  @client.post("/my/withdrawals", span_on(tape, start_ms, end_ms))
+}
+
+pub fn Person.retract(self, tape: Int, start_ms: Int, end_ms: Int) -> Reply {
+  @client.post("/my/retractions", span_on(tape, start_ms, end_ms))
 }
 
 pub fn log_clip(tape: Int, start_ms: Int, end_ms: Int) -> Int {

@@ -19,7 +19,15 @@ pub fn add_routes(edit router: http.Router<Text>) {
   router.read("GET /withdrawals", list_withdrawals)
 }
 
-pub data Withdrawal { id: Int, tape_id: Int, speaker_id: Int, span: Span, withdrawn_at: Moment }
+pub data Withdrawal {
+  id: Int,
+  tape_id: Int,
+  speaker_id: Int,
+  span: Span,
+  withdrawn_at: Moment,
+  retraction_id: Int? = none,  // Only the passages that a retraction took at once have one.
+}
+
 pub Withdrawal is Json
 pub Withdrawal is Row
 
@@ -81,7 +89,7 @@ fn withdraw(speaker: SignedIn<Text>, edit tx: Tx, passage: Passage) -> Withdrawa
   save(edit tx, speaker, tape_id, span)
 }
 
-fn own_on_tape(edit tx: Tx, speaker: SignedIn<Text>, tape_id: Int) -> List<Withdrawal> {
+pub fn own_on_tape(edit tx: Tx, speaker: SignedIn<Text>, tape_id: Int) -> List<Withdrawal> {
   own = access.own_withdrawals(speaker)
   tx.all<Withdrawal>("select * from {own} where tape_id = {tape_id} order by id")
 }

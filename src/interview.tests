@@ -1,0 +1,52 @@
+// The interview that the scenes about retractions begin with.
+import json { Json }
+import server/db { Page }
+import server/scenarios { TestClient }
+import ./studio {
+  Person, Times, add_episode, add_person, arrange, log_clip, log_lines, narrate, now, play,
+  post_airing, producer, said, with_server,
+}
+
+// The tape, the draft and its airing each have the id 1.
+pub const tape = 1
+pub const day_ms = 86_400_000
+
+// Ann has lines 1 to 6, and Bo has two. The draft is clips 1 and 2, each introduced by narration.
+// It lasts 35 s, and went out last week.
+pub fn with_interview(scene: fn(Person, Person)) {
+  with_server(() => {
+    (ann, bo) = (add_person("Ann"), add_person("Bo"))
+    _ = producer().post("/tapes", `{"title":"An interview","length_ms":120000}`)
+    _ = log_lines(tape, [
+      said(ann, 10_000, 14_000, "a1"),
+      said(ann, 16_000, 20_000, "a2"),
+      said(ann, 30_000, 36_000, "a3"),
+      said(ann, 50_000, 54_000, "a4"),
+      said(ann, 64_000, 66_000, "a5"),
+      said(ann, 76_001, 78_000, "a6"),
+      said(bo, 21_000, 29_000, "b1"),
+      said(bo, 35_000, 38_000, "b2"),
+    ])
+
+    (one, two) = (log_clip(tape, 9500, 20_500), log_clip(tape, 21_000, 40_000))
+    draft = arrange(add_episode(), [narrate(2000, one), play(one), narrate(3000, two), play(two)])
+    last_week = now() - 24h * 7
+    expect post_airing(draft, last_week, last_week).status() == 201
+    expect running_ms() == 35_000
+    scene(ann, bo)
+  })
+}
+
+pub fn running_ms() -> Int { producer().get("/drafts/1").int_at("running_ms") }
+
+// This isn't the server's own type, so it also holds its JSON to the names in README.md.
+data Listed is Json { span: Times, retraction_id: Int? }
+
+// Returns each withdrawal in a list, oldest first, as in "0-500" or "0-500 of 1" for a
+// retraction's.
+pub fn withdrawn(client: TestClient = producer(), path: Str = "/withdrawals") -> List<Text> {
+  json.decode<Page<Listed>>(client.get(path).body).items.reversed().map(each => {
+    span = "{each.span.start_ms}-{each.span.end_ms}"
+    if each.retraction_id is some(id) { "{span} of {id}" } else { span }
+  })
+}

@@ -1,0 +1,119 @@
+// A speaker takes back all that they said in a stretch of a tape, whoever else speaks in it. Each
+// of their passages becomes an ordinary withdrawal, so nothing that cuts clips knows of this.
+import error
+import json { Json }
+import sql { Row }
+import server/db { Page, Tx }
+import server/http { SignedIn, Staff }
+import server/row
+import server/verbs { Verbs }
+import ./access
+import ./ownership { Talk }
+import ./span_index { SpanIndex }
+import ./spans { Span }
+import ./wire { Paging }
+import ./withdrawals
+
+pub fn add_routes(edit router: http.Router<Text>) {
+  // As with a withdrawal, a retry needs no key, and stored keys would get around the quota.
+  router.change("POST /my/retractions", retract, key: :ignored)
+  router.read("GET /my/retractions", list_own_retractions)
+  router.read("GET /retractions", list_retractions)
+}
+
+// Its span is the stretch as it was sent, which may run past the end of the tape.
+pub data Retraction {
+  id: Int,
+  tape_id: Int,
+  speaker_id: Int,
+  span: Span,
+  withdrawn_at: Moment,
+  passage_count: Int,
+}
+
+Retraction is Json
+pub Retraction is Row
+
+data Stretch is Json { tape_id: Int, span: Span }
+
+const max_retractions_from_tape = 100
+
+// Returns the speaker's passages in the stretch, less any that's inside one that they've withdrawn.
+fn new_passages(talk: Talk, speaker_id: Int, stretch: Span, withdrawn: [Span]) -> List<Span> {
+  earlier = SpanIndex(withdrawn)
+  talk.own_passages(speaker_id, stretch).filter(passage => not earlier.contains(passage))
+}
+
+type Plan = repeat(Retraction) | withdraw(List<Span>)
+
+// Decides what retracting the stretch would do now, and fails if it would be refused.
+fn plan(edit tx: Tx, speaker: SignedIn<Text>, stretch: Stretch) -> Plan {
+  Stretch { tape_id, span } = stretch
+  speaker_id = access.account_id(speaker)
+  earlier = own_on_tape(edit tx, speaker, tape_id)
+  if earlier.first_where(each => each.span.contains(span)) is some(same) { return :repeat(same) }
+
+  turns = access.turns_during(edit tx, tape_id, span)
+  if not turns.any(turn => turn.speaker_id == speaker_id) {
+    fail error.forbidden("None of your words are in that stretch.", code: "not_your_words")
+  }
+
+  if earlier.size >= max_retractions_from_tape {
+    fail error.conflict(
+      "You've made 100 retractions from this tape, which is the most.",
+      code: "too_many_retractions",
+    )
+  }
+
+  withdrawn = withdrawals.own_on_tape(edit tx, speaker, tape_id).map(each => each.span)
+  :withdraw(new_passages(Talk(turns), speaker_id, span, withdrawn))
+}
+
+fn own_on_tape(edit tx: Tx, speaker: SignedIn<Text>, tape_id: Int) -> List<Retraction> {
+  own = access.own_retractions(speaker)
+  tx.all<Retraction>("select * from {own} where tape_id = {tape_id} order by id")
+}
+
+fn retract(speaker: SignedIn<Text>, edit tx: Tx, stretch: Stretch) -> Retraction {
+  match plan(edit tx, speaker, stretch) {
+    :repeat(same) => same
+    :withdraw(passages) => save(edit tx, speaker, stretch.tape_id, stretch.span, passages)
+  }
+}
+
+data PassageRow is Row { id: Int, tape_id: Int, span: Span, retraction_id: Int }
+
+// The claims in main.stet say when this may be called. All of its rows are dated by now(), which
+// is when the transaction began.
+fn save(
+  edit tx: Tx,
+  speaker: SignedIn<Text>,
+  tape_id: Int,
+  stretch: Span,
+  passages: [Span],
+) -> Retraction {
+  tx.execute(access.erase_own_words(speaker, tape_id, stretch))
+  retraction = row.required(tx.execute_one<Retraction>("""
+    insert into {access.writable_retractions(speaker)} (tape_id, start_ms, end_ms, passage_count)
+    values ({tape_id}, {stretch.start_ms}, {stretch.end_ms}, {passages.size}) returning *
+    """))
+
+  first_id = access.last_withdrawal_id(edit tx) + 1
+  rows = List.filled_by(passages.size, at => PassageRow {
+    id: first_id + at,
+    tape_id,
+    span: passages[at],
+    retraction_id: retraction.id,
+  })
+
+  _ = tx.insert_all(access.writable_withdrawals(speaker), rows)
+  retraction
+}
+
+fn list_own_retractions(speaker: SignedIn<Text>, paging: Paging) -> Page<Retraction> {
+  db.page<Retraction>(access.own_retractions(speaker), "id desc", paging.page())
+}
+
+fn list_retractions(staff: Staff<Text>, paging: Paging) -> Page<Retraction> {
+  db.page<Retraction>(access.retractions(staff), "id desc", paging.page())
+}
