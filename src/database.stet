@@ -203,5 +203,23 @@ pub Migrations is db.Schema {
         """,
       message: "A line is in a stretch that its speaker has retracted.",
     ),
+
+    // The rules above leave no words in a retraction, so a withdrawal inside one needs no search of
+    // the lines. With a search for each of 10,000 passages, the commit took half a minute.
+    db_rules.on_insert(
+      "withdrawal_has_no_words",
+      "withdrawal",
+      """
+        exists (
+          select 1 from retraction
+          where tape_id = new.tape_id and speaker_id = new.speaker_id
+            and start_ms <= new.start_ms and new.end_ms <= end_ms)
+        or not exists (
+          select 1 from line
+          where tape_id = new.tape_id and speaker_id = new.speaker_id
+            and start_ms < new.end_ms and new.start_ms < end_ms and words is not null)
+        """,
+    ),
+    db_rules.drop("withdrawal_leaves_no_words"),
   ]
 }

@@ -92,7 +92,6 @@ fn save(
   stretch: Span,
   passages: [Span],
 ) -> Retraction {
-  tx.execute(access.erase_own_words(speaker, tape_id, stretch))
   retraction = row.required(tx.execute_one<Retraction>("""
     insert into {access.writable_retractions(speaker)} (tape_id, start_ms, end_ms, passage_count)
     values ({tape_id}, {stretch.start_ms}, {stretch.end_ms}, {passages.size}) returning *
@@ -107,6 +106,9 @@ fn save(
   })
 
   _ = tx.insert_all(access.writable_withdrawals(speaker), rows)
+
+  // This is slow on a long tape, so it waits until no other withdrawal can take those ids.
+  tx.execute(access.erase_own_words(speaker, tape_id, stretch))
   retraction
 }
 

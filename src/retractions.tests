@@ -173,6 +173,22 @@ test "the database refuses to undo a retraction, or to leave words in one" {
   })
 }
 
+test "the database refuses a withdrawal that leaves words, just outside a retraction" {
+  with_interview((ann, bo) => {
+    _ = ann.retract(tape, 14_000, 50_000)
+    for (speaker, start_ms, end_ms) in [
+      (ann.id, 13_999, 20_000),
+      (ann.id, 30_000, 50_001),
+      (bo.id, 21_000, 29_000),
+    ] {
+      expect run_sql("""
+        insert into withdrawal (id, tape_id, speaker_id, start_ms, end_ms)
+        values (3, 1, {speaker}, {start_ms}, {end_ms})
+        """) fails
+    }
+  })
+}
+
 fn retract_up_to(speaker: Person, end_ms: Int) {
   run_sql("""
     insert into retraction (tape_id, speaker_id, start_ms, end_ms, passage_count)
