@@ -135,6 +135,11 @@ pub fn writable_withdrawals(speaker: SignedIn<Text>) -> sql.Writable<Withdrawals
   Withdrawals.writable(speaker.owner())
 }
 
+// A producer's batch of lines adds to the retractions that it meets.
+pub fn Producer.withdrawals(self) -> sql.Writable<Withdrawals, sql.Everyone> {
+  Withdrawals.whole().for_staff(@staff)
+}
+
 data Numbered is Row { id: Int }
 
 // Withdrawals count up from 1 in the order that they're committed, which a sequence wouldn't

@@ -1,7 +1,7 @@
 // Applies withdrawals to clips. Clips are stored as they were logged, and only shown through this.
 import json { Json }
 import sql { Row }
-import ./spans { Span }
+import ./spans { Span, whole_tape }
 import ./withdrawals { Withdrawal }
 
 pub data Clip { id: Int, tape_id: Int, span: Span }
@@ -56,7 +56,6 @@ pub type Remains { pub readonly withdrawals: [Withdrawal], by_tape: Map<Int, Lis
   claim every each in @withdrawals { @by_tape.has(each.tape_id) }
   claim every tape_id, stretches in @by_tape { are_left_of(tape_id, stretches, @withdrawals) }
 
-const whole_tape = Span { start_ms: 0, end_ms: spans.day_ms }
 const untouched: List<Span> = [whole_tape]
 
 pub fn remains_after(withdrawals: [Withdrawal]) -> Remains {

@@ -61,7 +61,7 @@ pub Migrations is db.Schema {
     db_rules.on_delete("withdrawal_is_final", "withdrawal", "false"),
 
     // Between them, these three keep a speaker's words out of the passages that they've withdrawn.
-    // The first two are dropped below, and added again under other names.
+    // Each is dropped below, and added again under another name.
     db_rules.on_update("line_is_only_erased", "line", "new.words is null"),
     db_rules.on_insert(
       "withdrawal_erases_its_words",
@@ -221,5 +221,19 @@ pub Migrations is db.Schema {
         """,
     ),
     db_rules.drop("withdrawal_leaves_no_words"),
+
+    // A line that's logged over a retraction has no words, and is withdrawn in the same commit.
+    db_rules.on_insert(
+      "no_words_over_a_withdrawal",
+      "line",
+      """
+        new.words is null or not exists (
+          select 1 from withdrawal
+          where tape_id = new.tape_id and speaker_id = new.speaker_id
+            and start_ms < new.end_ms and new.start_ms < end_ms)
+        """,
+      message: "A line is in a passage that its speaker has withdrawn.",
+    ),
+    db_rules.drop("withdrawn_words_stay_out"),
   ]
 }

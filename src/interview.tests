@@ -4,7 +4,7 @@ import server/db { Page }
 import server/scenarios { TestClient }
 import ./studio {
   Person, Times, add_episode, add_person, arrange, log_clip, log_lines, narrate, now, play,
-  post_airing, producer, said, with_server,
+  post_airing, producer, said, with_server, words_at,
 }
 
 // The tape, the draft and its airing each have the id 1.
@@ -36,6 +36,9 @@ pub fn with_interview(scene: fn(Person, Person)) {
     scene(ann, bo)
   })
 }
+
+// Returns the words of the speaker's lines in tape order, with "-" for a line that has none.
+pub fn words_of(speaker: Person) -> Text { words_at(speaker.client, "/my/lines").join(" ") }
 
 pub fn running_ms() -> Int { producer().get("/drafts/1").int_at("running_ms") }
 

@@ -16,9 +16,11 @@ import ./clips
 import ./database
 import ./drafts
 import ./episodes
+import ./late_lines
 import ./ownership
 import ./reports
 import ./retractions
+import ./spans
 import ./tapes
 import ./transcripts
 import ./withdrawals
@@ -42,6 +44,15 @@ claim before retractions.save(_, speaker, tape_id, stretch, passages) inside db.
   }
 }
 
+claim before late_lines.save(_, _, tape_id, passages) inside db.change {
+  any access.turns_during(_, tape_read, span_read) returned turns {
+    tape_read == tape_id and span_read == spans.whole_tape and every passage in passages {
+      ownership.belongs_to(passage.speaker_id, passage.span, turns)
+    }
+  }
+}
+
+claim never uses access.Producer.withdrawals except [late_lines.save]
 claim never uses access.writable_withdrawals except [withdrawals.save, retractions.save]
 claim never uses access.erase_own_words except [withdrawals.save, retractions.save]
 claim never uses access.writable_retractions except [retractions.save]

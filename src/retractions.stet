@@ -8,7 +8,7 @@ import server/http { SignedIn, Staff }
 import server/row
 import server/verbs { Verbs }
 import ./access
-import ./ownership { Talk }
+import ./ownership { Talk, Turn }
 import ./span_index { SpanIndex }
 import ./spans { Span }
 import ./wire { Paging }
@@ -34,12 +34,16 @@ pub data Retraction {
 Retraction is Json
 pub Retraction is Row
 
+pub fn Retraction.meets(self, line: Turn) -> Bool {
+  @speaker_id == line.speaker_id and @span.overlaps(line.span)
+}
+
 data Stretch is Json { tape_id: Int, span: Span }
 
 const max_retractions_from_tape = 100
 
 // Returns the speaker's passages in the stretch, less any that's inside one that they've withdrawn.
-fn new_passages(talk: Talk, speaker_id: Int, stretch: Span, withdrawn: [Span]) -> List<Span> {
+pub fn new_passages(talk: Talk, speaker_id: Int, stretch: Span, withdrawn: [Span]) -> List<Span> {
   earlier = SpanIndex(withdrawn)
   talk.own_passages(speaker_id, stretch).filter(passage => not earlier.contains(passage))
 }

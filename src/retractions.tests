@@ -3,8 +3,8 @@ import tasks
 import server/db { Db }
 import server/scenarios
 import server/test_db
-import ./interview { day_ms, running_ms, tape, with_interview, withdrawn }
-import ./studio { Person, add_person, add_tape, log_line, producer, test_keys, words_at }
+import ./interview { day_ms, running_ms, tape, with_interview, withdrawn, words_of }
+import ./studio { Person, add_person, add_tape, log_line, producer, test_keys }
 
 with scenarios
 with Keys, keys.KeyChecks = test_keys()
@@ -12,8 +12,6 @@ with Keys, keys.KeyChecks = test_keys()
 const all_of_anns: List<Text> = [
   "10000-20000 of 1", "30000-36000 of 1", "50000-66000 of 1", "76001-78000 of 1",
 ]
-
-fn words_of(speaker: Person) -> Text { words_at(speaker.client, "/my/lines").join(" ") }
 
 fn retraction_count() -> Int { producer().get("/retractions").int_at("items.size") }
 

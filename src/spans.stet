@@ -12,6 +12,8 @@ pub data Span { start_ms: Ms, end_ms: Ms } where start_ms < end_ms
 pub Span is Json
 pub Span is Row
 
+pub const whole_tape = Span { start_ms: 0, end_ms: day_ms }
+
 pub fn Span.length_ms(self) -> Ms { @end_ms - @start_ms }
 
 pub fn Span.overlaps(self, other: Span) -> Bool {

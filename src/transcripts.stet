@@ -8,14 +8,18 @@ import server/row
 import server/verbs { Verbs }
 import ./access { Producer }
 import ./clips
+import ./late_lines
+import ./ownership { Turn }
+import ./retractions { Retraction }
 import ./spans { Span }
 import ./tapes
 import ./wire { Paging, Words }
 
 pub fn add_routes(edit router: http.Router<Text>) {
   // A hash of the request would let someone confirm a guess at words that have been erased, so
-  // this route keeps none with its idempotency keys.
-  router.with(http.Options { max_body: 2_000_000, sensitive: true }, group => {
+  // this route keeps none with its idempotency keys. A batch that meets a hundred retractions from
+  // a long tape computes for over the usual 250 ms.
+  router.with(http.Options { max_body: 2_000_000, sensitive: true, cpu: 2s }, group => {
     group.change("POST /tapes/:id/lines", log_lines)
   })
 
@@ -27,11 +31,20 @@ pub fn add_routes(edit router: http.Router<Text>) {
 
 const max_lines_on_tape = 20_000
 
-data NewLine is Json, Row { speaker_id: Int, span: Span, words: Words }
+data NewLine is Json { speaker_id: Int, span: Span, words: Words }
 type Batch = List<NewLine> where 1 <= it.size <= 1000
 data NewLines is Json { lines: Batch }
-data LineOnTape is Row { tape_id: Int, line: NewLine }
 data Logged is Json { lines_on_tape: Int }
+data LineOnTape is Row { tape_id: Int, speaker_id: Int, span: Span, words: Text? }
+
+fn NewLine.turn(self) -> Turn { Turn { speaker_id: @speaker_id, span: @span } }
+
+// Retracted words aren't even sent to the database, so they reach none of its logs.
+fn NewLine.to_row(self, tape_id: Int, met: [Retraction]) -> LineOnTape {
+  is_retracted = met.any(retraction => retraction.meets(@turn()))
+  words: Text? = if is_retracted { none } else { @words }
+  LineOnTape { tape_id, speaker_id: @speaker_id, span: @span, words }
+}
 
 fn log_lines(producer: Producer, edit tx: Tx, id: Int, new: NewLines) -> Created<Logged> {
   tape = tapes.find(edit tx, producer.staff, id)
@@ -46,7 +59,10 @@ fn log_lines(producer: Producer, edit tx: Tx, id: Int, new: NewLines) -> Created
     fail error.conflict("A tape has 20,000 lines at most.", code: "too_many_lines")
   }
 
-  added = tx.insert_all(producer.lines(), new.lines.map(line => LineOnTape { tape_id: id, line }))
+  batch = new.lines.map(line => line.turn())
+  met = late_lines.retractions_met(edit tx, producer.staff, id, batch)
+  added = tx.insert_all(producer.lines(), new.lines.map(line => line.to_row(id, met)))
+  if not met.is_empty() { late_lines.withdraw(edit tx, producer, id, batch, met) }
   Created(Logged { lines_on_tape: logged + added })
 }
 

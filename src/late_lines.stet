@@ -1,0 +1,81 @@
+// A retraction stands, so a line that's logged over it afterward is withdrawn with its batch.
+import error
+import sql { Row }
+import server/db { Tx }
+import server/http { Staff }
+import ./access { Producer }
+import ./ownership { Talk, Turn }
+import ./retractions { Retraction }
+import ./spans { Span }
+
+// Returns the retractions that these lines are logged over, oldest first.
+pub fn retractions_met(
+  edit tx: Tx,
+  staff: Staff<Text>,
+  tape_id: Int,
+  batch: [Turn],
+) -> List<Retraction> {
+  standing = tx.all<Retraction>("""
+    select * from {access.retractions(staff)}
+    where tape_id = {tape_id} and speaker_id = any({batch.map(line => line.speaker_id)}) order by id
+    """)
+  standing.filter(retraction => batch.any(line => retraction.meets(line)))
+}
+
+pub data Passage { speaker_id: Int, span: Span }
+Passage is Row
+
+// Call this once the batch's lines are stored, since passages are found from all of the tape's.
+pub fn withdraw(edit tx: Tx, producer: Producer, tape_id: Int, batch: [Turn], met: [Retraction]) {
+  earlier = tx.all<Passage>("""
+    select * from {access.withdrawals(producer.staff)}
+    where tape_id = {tape_id} and speaker_id = any({met.map(each => each.speaker_id)})
+    """)
+
+  // The database refuses such a line in these same words, but only if it has any of its own.
+  if batch.any(line => is_withdrawn(line, earlier)) {
+    fail error.conflict("A line is in a passage that its speaker has withdrawn.")
+  }
+
+  turns = access.turns_during(edit tx, tape_id, spans.whole_tape)
+  save(edit tx, producer, tape_id, passages_to_add(met, turns, earlier))
+}
+
+fn is_withdrawn(line: Turn, earlier: [Passage]) -> Bool {
+  earlier.any(passage => passage.speaker_id == line.speaker_id and passage.span.overlaps(line.span))
+}
+
+// What one retraction withdraws counts as earlier for the next.
+fn passages_to_add(met: [Retraction], turns: [Turn], earlier: [Passage]) -> List<Passage> {
+  talk = Talk(turns)
+  var withdrawn = earlier.group_by(passage => passage.speaker_id), added = List<Passage>()
+  for retraction in met {
+    speaker_id = retraction.speaker_id
+    edit own = withdrawn.get_or_insert(speaker_id, [])
+    passages = retractions.new_passages(
+      talk,
+      speaker_id,
+      retraction.span,
+      own.map(passage => passage.span),
+    ).map(span => Passage { speaker_id, span })
+    own.extend(passages)
+    added.extend(passages)
+  }
+
+  added
+}
+
+data PassageRow is Row { id: Int, tape_id: Int, passage: Passage }
+
+// The claims in main.stet say when this may be called. These rows name no retraction, so they leave
+// its count and its reports as they were.
+fn save(edit tx: Tx, producer: Producer, tape_id: Int, passages: [Passage]) {
+  first_id = access.last_withdrawal_id(edit tx) + 1
+  rows = List.filled_by(passages.size, at => PassageRow {
+    id: first_id + at,
+    tape_id,
+    passage: passages[at],
+  })
+
+  _ = tx.insert_all(producer.withdrawals(), rows)
+}
