@@ -24,6 +24,7 @@ fn set_up_speaker(name: Str) -> Customer {
   draft = arrange(episode, [narrate(1000, clip), play(clip)])
   expect post_airing(draft, now(), now()).status() == 201
   for n in 0..2 { _ = speaker.withdraw(tape, n * 5000, n * 5000 + 2000) }
+  _ = speaker.preview(tape, 0, 60_000)
   for n in 0..2 {
     _ = speaker.retract(tape, 10_000 + n * 2000, 11_000 + n * 2000)
   }
@@ -39,7 +40,7 @@ fn set_up_speaker(name: Str) -> Customer {
       "/accounts/*", "/airings", "/clips/*", "/drafts/*", "/episodes/*", "/lines/*", "/tapes/*",
       "/withdrawals/*", "/retractions/*",
     ],
-    refused: [(editor.client, "POST PUT PATCH DELETE /* except /my/withdrawals /my/retractions")],
+    refused: [(editor.client, "POST PUT PATCH DELETE /* except /my/withdrawals /my/retractions/*")],
   }
 }
 
@@ -86,6 +87,8 @@ test "a speaker is sent the same replies and refusals, whatever words someone el
       expect bo.withdraw(tape, start_ms, end_ms).status() == 200
     }
 
+    expect bo.preview(tape, 0, 60_000).status() == 200
+    expect cy.preview(tape, 0, 60_000).status() == 403
     expect bo.retract(tape, 20_000, 25_000).status() == 403
     expect cy.retract(tape, 0, 60_000).status() == 403
     for end_ms in [7000, 60_000] { expect bo.retract(tape, 0, end_ms).status() == 200 }

@@ -17,6 +17,7 @@ import ./withdrawals
 pub fn add_routes(edit router: http.Router<Text>) {
   // As with a withdrawal, a retry needs no key, and stored keys would get around the quota.
   router.change("POST /my/retractions", retract, key: :ignored)
+  router.query("POST /my/retractions/preview", preview)
   router.read("GET /my/retractions", list_own_retractions)
   router.read("GET /retractions", list_retractions)
 }
@@ -83,6 +84,20 @@ fn retract(speaker: SignedIn<Text>, edit tx: Tx, stretch: Stretch) -> Retraction
     :repeat(same) => same
     :withdraw(passages) => save(edit tx, speaker, stretch.tape_id, stretch.span, passages)
   }
+}
+
+data Preview is Json { passages: List<Span>, line_ids: List<Int> }
+
+fn preview(speaker: SignedIn<Text>, edit tx: Tx, stretch: Stretch) -> Preview {
+  :withdraw(passages) = plan(edit tx, speaker, stretch)
+    else return Preview { passages: [], line_ids: [] }
+  line_ids = tx.all<Int>("""
+    select id from {access.own_lines(speaker)}
+    where tape_id = {stretch.tape_id} and words is not null
+      and start_ms < {stretch.span.end_ms} and {stretch.span.start_ms} < end_ms
+    order by start_ms, id
+    """)
+  Preview { passages, line_ids }
 }
 
 data PassageRow is Row { id: Int, tape_id: Int, span: Span, retraction_id: Int }

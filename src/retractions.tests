@@ -1,7 +1,7 @@
 import keys
 import tasks
 import server/db { Db }
-import server/scenarios
+import server/scenarios { Reply }
 import server/test_db
 import ./interview { day_ms, running_ms, tape, with_interview, withdrawn, words_of }
 import ./studio { Person, add_person, add_tape, log_line, producer, test_keys }
@@ -73,6 +73,7 @@ test "a stretch that's inside an earlier retraction returns that, and stores not
 
     expect retraction_count() == 1 and withdrawn() == all_of_anns
     expect test_db.rows("select count(*) from acted_once") == [["0"]]
+    expect ann.preview(tape, 0, day_ms).body == `{"passages":[],"line_ids":[]}`
     expect bo.client.get("/my/retractions").int_at("items.size") == 0
     expect bo.client.get("/retractions").status() == 403
   })
@@ -95,7 +96,39 @@ test "a repeat is the speaker's oldest on that tape, and lists have the newest f
   })
 }
 
-test "a stretch with no line of the caller's is refused" {
+test "a preview shows what would go, and changes nothing" {
+  with_interview((ann, _) => {
+    reply = ann.with_key("key").preview(tape, 12_000, 32_000)
+    expect reply.status() == 200 and reply.json_at("line_ids") == "[1,2,3]"
+    expect reply.json_at("passages")
+      == `[{"start_ms":12000,"end_ms":20000},{"start_ms":30000,"end_ms":32000}]`
+    expect retraction_count() == 0 and withdrawn().is_empty() and running_ms() == 35_000
+    expect words_of(ann) == "a1 a2 a3 a4 a5 a6"
+
+    _ = ann.retract(tape, 12_000, 32_000)
+    expect words_of(ann) == "- - - a4 a5 a6" and running_ms() == 24_500
+    expect ann.with_key("key").preview(tape, 12_000, 32_000).int_at("passages.size") == 0
+    expect test_db.rows("select count(*) from acted_once") == [["0"]]
+  })
+}
+
+test "a preview is in tape order, and leaves out what has gone already" {
+  with_interview((ann, _) => {
+    log_line(tape, ann, 9000, 10_000, "logged ninth")
+    log_line(add_tape(), ann, 9000, 10_000, "elsewhere")
+    _ = ann.withdraw(tape, 10_000, 10_001)
+    _ = ann.withdraw(tape, 30_000, 36_000)
+    reply = ann.preview(tape, 0, 50_000)
+    expect reply.json_at("passages") == `[{"start_ms":9000,"end_ms":20000}]`
+    expect reply.json_at("line_ids") == "[9,2]"
+  })
+}
+
+fn expect_same_refusal(previewed: Reply, sent: Reply) {
+  expect previewed.status() == sent.status() and previewed.body == sent.body
+}
+
+test "a stretch with no line of the caller's is refused, and so is its preview" {
   with_interview((ann, _) => {
     for (on, start_ms, end_ms) in [
       (tape, 21_000, 29_000),
@@ -104,9 +137,12 @@ test "a stretch with no line of the caller's is refused" {
     ] {
       reply = ann.retract(on, start_ms, end_ms)
       expect reply.status() == 403 and reply.text_at("code") == "not_your_words"
+      expect_same_refusal(ann.preview(on, start_ms, end_ms), reply)
     }
 
-    expect ann.client.post("/my/retractions", `{"tape_id":1}`).status() == 400
+    no_span = ann.client.post("/my/retractions", `{"tape_id":1}`)
+    expect no_span.status() == 400
+    expect_same_refusal(ann.client.post("/my/retractions/preview", `{"tape_id":1}`), no_span)
     expect retraction_count() == 0 and withdrawn().is_empty()
     expect words_of(ann) == "a1 a2 a3 a4 a5 a6"
   })
@@ -121,6 +157,7 @@ test "a speaker has 100 retractions from a tape" {
 
     reply = ann.retract(tape, 0, day_ms)
     expect reply.status() == 409 and reply.text_at("code") == "too_many_retractions"
+    expect_same_refusal(ann.preview(tape, 0, day_ms), reply)
     expect ann.retract(tape, 10_000, 10_001).int_at("id") == 1
     expect ann.retract(tape, 21_000, 29_000).status() == 403
     expect words_of(ann) == "- a2 a3 a4 a5 a6"

@@ -79,6 +79,10 @@ pub fn Person.retract(self, tape: Int, start_ms: Int, end_ms: Int) -> Reply {
   @client.post("/my/retractions", span_on(tape, start_ms, end_ms))
 }
 
+pub fn Person.preview(self, tape: Int, start_ms: Int, end_ms: Int) -> Reply {
+  @client.post("/my/retractions/preview", span_on(tape, start_ms, end_ms))
+}
+
 pub fn log_clip(tape: Int, start_ms: Int, end_ms: Int) -> Int {
   body = json.object().put("span", Times { start_ms, end_ms }).finish()
   producer().post("/tapes/{tape}/clips", body).int_at("id")
