@@ -1,6 +1,7 @@
 // Applies withdrawals to clips. Clips are stored as they were logged, and only shown through this.
 import json { Json }
 import sql { Row }
+import ./span_index { SpanIndex }
 import ./spans { Span, whole_tape }
 import ./withdrawals { Withdrawal }
 
@@ -73,6 +74,32 @@ pub fn Remains.of_tape(self, tape_id: Int) -> [Span] {
   claim are_left_of(tape_id, result, @withdrawals)
 
   @by_tape.get(tape_id) else untouched
+}
+
+// Tells whether a span has any of some withdrawals' passages, without looking at each.
+pub type Passages { pub readonly withdrawals: [Withdrawal], by_tape: Map<Int, SpanIndex> }
+  claim every each in @withdrawals { @by_tape.has(each.tape_id) }
+  claim every tape_id, index in @by_tape {
+    every span: Span {
+      span.avoids(index.spans) == is_clear(tape_id, span, @withdrawals)
+    }
+  }
+
+pub fn passages_of(withdrawals: [Withdrawal]) -> Passages {
+  claim result.withdrawals == withdrawals
+
+  var by_tape = Map<Int, SpanIndex>()
+  for tape_id, group in withdrawals.group_by(each => each.tape_id) {
+    by_tape[tape_id] = SpanIndex(group.map(each => each.span))
+  }
+
+  Passages { withdrawals, by_tape }
+}
+
+pub fn Passages.overlap(self, tape_id: Int, span: Span) -> Bool {
+  claim result == not is_clear(tape_id, span, @withdrawals)
+
+  @by_tape.get(tape_id) is some(index) and index.overlaps(span)
 }
 
 pub fn Clip.cut(self, remains: Remains) -> CutClip {

@@ -16,7 +16,7 @@ import ./episodes
 import ./running_order { Item, Narration, RunningOrder, Slot }
 import ./spans
 import ./wire { Added, LengthMs, Words }
-import ./withdrawals { Withdrawal }
+import ./withdrawals { Together, Withdrawal }
 
 pub fn add_routes(edit router: http.Router<Text>) {
   router.with(http.Options { max_body: 2_000_000 }, group => {
@@ -189,20 +189,20 @@ pub proof fn doubt_hides_no_clip(
   draft: Contents,
   recorded_id: Int,
   exported_id: Int,
-  passage: Withdrawal,
+  passages: [Withdrawal],
 ) {
   require recorded_id <= exported_id
-  claim every id in draft.as_of(exported_id).clips_that_play(passage) {
-    draft.as_of(recorded_id).clips_that_play(passage).has(id)
+  claim every id in draft.as_of(exported_id).clips_that_play(passages) {
+    draft.as_of(recorded_id).clips_that_play(passages).has(id)
   }
 
   recorded = draft.withdrawals.filter(each => each.id <= recorded_id)
   exported = draft.withdrawals.filter(each => each.id <= exported_id)
-  running_order.fewer_cuts_play_more(draft.items, recorded, exported, passage)
+  running_order.fewer_cuts_play_more(draft.items, recorded, exported, passages)
 }
 
-pub fn Contents.effect_of(self, withdrawal: Withdrawal) -> Effect? {
-  effects.effect_of(withdrawal, @items, @withdrawals.filter(each => each.id < withdrawal.id))
+pub fn Contents.effect_of(self, taken: Together) -> Effect? {
+  effects.effect_of(taken, @items, @withdrawals.filter(each => each.id < taken[0].id))
 }
 
 data Summary is Json {

@@ -13,24 +13,49 @@ import ./drafts { Draft, DraftPaging }
 import ./effects { Effect }
 import ./episodes { Episode }
 import ./wire
-import ./withdrawals { Withdrawal }
+import ./withdrawals { Together, Withdrawal }
 
 pub fn add_routes(edit router: http.Router<Text>) {
   router.with(wire.cutting_limits, group => {
-    group.query("GET /withdrawals/:id/drafts", list_affected_drafts)
-    group.query("GET /withdrawals/:id/airings", list_affected_airings)
+    group.query("GET /withdrawals/:id/drafts", withdrawal_drafts)
+    group.query("GET /withdrawals/:id/airings", withdrawal_airings)
   })
 }
 
-// Returns the drafts that were logged with some of the passage. An earlier withdrawal may already
+fn withdrawal_drafts(
+  staff: Staff<Text>,
+  edit tx: Tx,
+  id: Int,
+  paging: DraftPaging,
+) -> Page<AffectedDraft> {
+  withdrawal = error.found(tx.find<Withdrawal>(access.withdrawals(staff), id))
+  list_affected_drafts(edit tx, staff, [withdrawal], paging)
+}
+
+fn withdrawal_airings(
+  staff: Staff<Text>,
+  edit tx: Tx,
+  id: Int,
+  paging: DraftPaging,
+) -> Page<AffectedAiring> {
+  withdrawal = error.found(tx.find<Withdrawal>(access.withdrawals(staff), id))
+  list_affected_airings(edit tx, staff, [withdrawal], paging)
+}
+
+// Returns the drafts that were logged with some of a passage. An earlier withdrawal may already
 // have cut it out of them.
-fn drafts_logged_with(staff: Staff<Text>, passage: Withdrawal) -> sql.Rows<access.Drafts> {
+fn drafts_logged_with(staff: Staff<Text>, taken: Together) -> sql.Rows<access.Drafts> {
+  // A clip overlaps a passage if more of them start before it ends than are over when it starts.
+  // width_bucket counts those by binary search.
+  starts = taken.map(each => Int(each.span.start_ms))
+  ends = taken.map(each => Int(each.span.end_ms))
   access.drafts(staff).where("""
     id in (
       select draft_item.draft_id
       from {access.draft_items(staff)} join {access.clips(staff)} on clip.id = draft_item.clip_id
-      where clip.tape_id = {passage.tape_id}
-        and clip.start_ms < {passage.span.end_ms} and {passage.span.start_ms} < clip.end_ms)
+      where clip.tape_id = {taken[0].tape_id}
+        and width_bucket(clip.end_ms - 1, {starts}::bigint[])
+          > width_bucket(clip.start_ms, {ends}::bigint[]))
     """)
 }
 
@@ -52,24 +77,23 @@ fn effect_on_draft(
   edit tx: Tx,
   staff: Staff<Text>,
   draft: Draft,
-  withdrawal: Withdrawal,
+  taken: Together,
 ) -> AffectedDraft? {
-  effect = try drafts.contents(edit tx, staff, draft.id).effect_of(withdrawal)
+  effect = try drafts.contents(edit tx, staff, draft.id).effect_of(taken)
   episode = episodes.find(edit tx, staff, draft.episode_id)
   AffectedDraft { episode, draft_id: draft.id, effect: format.Flat(effect) }
 }
 
 fn list_affected_drafts(
-  staff: Staff<Text>,
   edit tx: Tx,
-  id: Int,
+  staff: Staff<Text>,
+  taken: Together,
   paging: DraftPaging,
 ) -> Page<AffectedDraft> {
-  withdrawal = error.found(tx.find<Withdrawal>(access.withdrawals(staff), id))
-  rows = drafts_logged_with(staff, withdrawal).where("last_withdrawal_id < {id}")
+  rows = drafts_logged_with(staff, taken).where("last_withdrawal_id < {taken[0].id}")
   first_page_with_items(paging.page(), wanted => {
     page = tx.page<Draft>(rows, "id desc", wanted)
-    items = page.items.filter_map(draft => effect_on_draft(edit tx, staff, draft, withdrawal))
+    items = page.items.filter_map(draft => effect_on_draft(edit tx, staff, draft, taken))
     Page { items, next: page.next }
   })
 }
@@ -87,10 +111,10 @@ fn effect_on_airing(
   edit tx: Tx,
   staff: Staff<Text>,
   airing: Airing,
-  withdrawal: Withdrawal,
+  taken: Together,
 ) -> AffectedAiring? {
   as_aired = drafts.contents(edit tx, staff, airing.draft_id).as_of(airing.last_withdrawal_id)
-  clip_ids = as_aired.clips_that_play(withdrawal)
+  clip_ids = as_aired.clips_that_play(taken)
   if clip_ids.is_empty() { return none }
 
   draft = drafts.find(edit tx, staff, airing.draft_id)
@@ -104,20 +128,19 @@ fn effect_on_airing(
   }
 }
 
-// Lists each broadcast in which some of the passage was heard, whenever that was recorded.
+// Lists each broadcast in which some of a passage was heard, whenever that was recorded.
 fn list_affected_airings(
-  staff: Staff<Text>,
   edit tx: Tx,
-  id: Int,
+  staff: Staff<Text>,
+  taken: Together,
   paging: DraftPaging,
 ) -> Page<AffectedAiring> {
-  withdrawal = error.found(tx.find<Withdrawal>(access.withdrawals(staff), id))
-  candidates = drafts_logged_with(staff, withdrawal)
+  candidates = drafts_logged_with(staff, taken)
   rows = access.airings(staff)
-    .where("last_withdrawal_id < {id} and draft_id in (select draft.id from {candidates})")
+    .where("last_withdrawal_id < {taken[0].id} and draft_id in (select draft.id from {candidates})")
   first_page_with_items(paging.page(), wanted => {
     page = tx.page<Airing>(rows, "id desc", wanted)
-    items = page.items.filter_map(airing => effect_on_airing(edit tx, staff, airing, withdrawal))
+    items = page.items.filter_map(airing => effect_on_airing(edit tx, staff, airing, taken))
     Page { items, next: page.next }
   })
 }

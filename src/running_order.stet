@@ -154,21 +154,21 @@ pub fn RunningOrder.narration_that_is(self, wanted: Standing) -> List<Int> {
   positions
 }
 
-// Returns the ids of the clips in which some of the withdrawal's passage is heard.
-pub fn RunningOrder.clips_that_play(self, passage: Withdrawal) -> List<Int> {
+// Returns the ids of the clips in which some of these withdrawals' passages is heard.
+pub fn RunningOrder.clips_that_play(self, withdrawals: [Withdrawal]) -> List<Int> {
   claim every id: Int {
     result.has(id) == any slot in @slots {
       slot.content is :clip(clip)
         and clip.clip_id == id
-        and clip.tape_id == passage.tape_id
-        and any piece in clip.pieces { not piece.avoids([passage.span]) }
+        and any piece in clip.pieces { not cutting.is_clear(clip.tape_id, piece, withdrawals) }
     }
   }
 
+  passages = cutting.passages_of(withdrawals)
   var ids = List<Int>()
   for slot in @slots {
     :clip(clip) = slot.content else continue
-    if clip.tape_id == passage.tape_id and clip.pieces.any(piece => piece.overlaps(passage.span)) {
+    if clip.pieces.any(piece => passages.overlap(clip.tape_id, piece)) {
       ids.push_unique(clip.clip_id)
     }
   }
@@ -181,11 +181,11 @@ pub proof fn fewer_cuts_play_more(
   items: [Item],
   fewer: [Withdrawal],
   more: [Withdrawal],
-  passage: Withdrawal,
+  passages: [Withdrawal],
 ) {
   require every each in fewer { more.has(each) }
   claim if lay_out(items, fewer) returns longer and lay_out(items, more) returns shorter {
-    every id in shorter.clips_that_play(passage) { longer.clips_that_play(passage).has(id) }
+    every id in shorter.clips_that_play(passages) { longer.clips_that_play(passages).has(id) }
   }
 
   prove if lay_out(items, fewer) returns longer and lay_out(items, more) returns shorter {

@@ -44,3 +44,16 @@ test "a clip that loses a millisecond is shortened, and one that's only touched 
 }
 
 expect lay_out([], [withdrawn(1, 0, 1)]).running_ms == 0
+
+test "a clip is named once if it plays any of the passages, on its own tape" {
+  order = lay_out([:clip(late), :clip(other_tape), :clip(early), :clip(late)], [])
+  around = [
+    withdrawn(1, 10_000, 20_000),
+    withdrawn(1, 30_000, 31_000),
+    withdrawn(2, 20_000, 30_000),
+  ]
+  expect order.clips_that_play(around).is_empty()
+
+  inside = [withdrawn(1, 9999, 10_000), withdrawn(1, 21_000, 22_000), withdrawn(1, 23_000, 24_000)]
+  expect order.clips_that_play(around[..] + inside) == [late.id, early.id]
+}

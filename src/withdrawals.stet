@@ -31,6 +31,10 @@ pub data Withdrawal {
 pub Withdrawal is Json
 pub Withdrawal is Row
 
+// One withdrawal, or all of a retraction's. They're from one tape, in its order, and their ids have
+// no other between them.
+pub type Together = List<Withdrawal> where it.size >= 1
+
 data Passage is Json { tape_id: Int, span: Span }
 
 // This keeps one speaker from filling the database a millisecond at a time. Whole lines can always
