@@ -1,5 +1,5 @@
-// Tells the editor what a withdrawal affected. A report is worked out from the history of
-// withdrawals, so later withdrawals don't change it.
+// Tells the editor what a withdrawal or a retraction affected. A report is worked out from the
+// history of withdrawals, so later withdrawals don't change it.
 import error
 import format
 import json { Json }
@@ -12,6 +12,7 @@ import ./airings { Airing }
 import ./drafts { Draft, DraftPaging }
 import ./effects { Effect }
 import ./episodes { Episode }
+import ./retractions { Retraction }
 import ./wire
 import ./withdrawals { Together, Withdrawal }
 
@@ -19,6 +20,8 @@ pub fn add_routes(edit router: http.Router<Text>) {
   router.with(wire.cutting_limits, group => {
     group.query("GET /withdrawals/:id/drafts", withdrawal_drafts)
     group.query("GET /withdrawals/:id/airings", withdrawal_airings)
+    group.query("GET /retractions/:id/drafts", retraction_drafts)
+    group.query("GET /retractions/:id/airings", retraction_airings)
   })
 }
 
@@ -40,6 +43,36 @@ fn withdrawal_airings(
 ) -> Page<AffectedAiring> {
   withdrawal = error.found(tx.find<Withdrawal>(access.withdrawals(staff), id))
   list_affected_airings(edit tx, staff, [withdrawal], paging)
+}
+
+fn retraction_drafts(
+  staff: Staff<Text>,
+  edit tx: Tx,
+  id: Int,
+  paging: DraftPaging,
+) -> Page<AffectedDraft> {
+  taken = taken_by_retraction(edit tx, staff, id) else return Page { items: [], next: none }
+  list_affected_drafts(edit tx, staff, taken, paging)
+}
+
+fn retraction_airings(
+  staff: Staff<Text>,
+  edit tx: Tx,
+  id: Int,
+  paging: DraftPaging,
+) -> Page<AffectedAiring> {
+  taken = taken_by_retraction(edit tx, staff, id) else return Page { items: [], next: none }
+  list_affected_airings(edit tx, staff, taken, paging)
+}
+
+// Returns none if its speaker had already withdrawn all of its passages.
+fn taken_by_retraction(edit tx: Tx, staff: Staff<Text>, id: Int) -> Together? {
+  retraction = error.found(tx.find<Retraction>(access.retractions(staff), id))
+  Together.of(
+    tx.all<Withdrawal>(
+      "select * from {access.withdrawals(staff)} where retraction_id = {retraction.id} order by id"
+    )
+  )
 }
 
 // Returns the drafts that were logged with some of a passage. An earlier withdrawal may already

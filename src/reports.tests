@@ -1,6 +1,7 @@
 import keys
 import tasks
 import server/scenarios { checkpoint, move_clock, set_peer, wait }
+import ./interview { day_ms, with_interview }
 import ./studio {
   add_episode, add_person, add_tape, arrange, log_clip, log_line, narrate, now, play, post_airing,
   producer, test_keys, with_server,
@@ -231,4 +232,122 @@ test "nothing that's done after a withdrawal makes its reports send more stateme
 ) {
   set_time_limit(5m)
   expect_no_more_work_after(steps)
+}
+
+// ## Retractions
+
+// Returns each draft in a report on one line.
+fn drafts_in(report: Str) -> List<Text> {
+  json.decode<Page<AffectedDraft>>(producer().get(report).body).items.map(each => {
+    effect = each.effect.value
+    "draft {each.draft_id}: {effect.before_ms} to {effect.after_ms}, clips {effect.clip_ids}, "
+      + "orphaned {effect.orphaned_narration}, review {effect.narration_to_review}"
+  })
+}
+
+// Returns each airing's id, with its clips.
+fn airings_in(report: Str) -> List<(Int, List<Int>)> {
+  page = json.decode<Page<AffectedAiring>>(producer().get(report).body)
+  page.items.map(each => (each.airing_id, each.clip_ids))
+}
+
+const after_everything: Text = "draft 1: 35000 to 18000, clips [1, 2], orphaned [0], review [2]"
+
+test "a retraction's reports have each draft and broadcast once, and each passage has its own" {
+  with_interview((ann, bo) => {
+    _ = ann.retract(1, 0, day_ms)
+    expect drafts_in("/retractions/1/drafts") == [after_everything]
+    expect airings_in("/retractions/1/airings") == [(1, [1, 2])]
+
+    expect drafts_in("/withdrawals/2/drafts")
+      == ["draft 1: 24000 to 18000, clips [2], orphaned [], review [2]"]
+    expect [1, 2, 3, 4].map(affected_airings) == [[1], [1], [], []]
+
+    editor = add_person("Eve", "editor")
+    for report in ["drafts", "airings"] {
+      expect editor.client.get("/retractions/1/{report}").status() == 200
+      expect editor.client.get("/retractions/2/{report}").status() == 404
+      expect bo.client.get("/retractions/1/{report}").status() == 403
+      expect ann.client.get("/retractions/1/{report}").status() == 403
+    }
+  })
+}
+
+test "a retraction of part of two clips leaves their narration for review" {
+  with_interview((ann, _) => {
+    _ = ann.retract(1, 12_000, 32_000)
+    expect drafts_in("/retractions/1/drafts")
+      == ["draft 1: 35000 to 24500, clips [1, 2], orphaned [], review [0, 2]"]
+  })
+}
+
+test "a retraction's reports leave out what had been withdrawn, and may be empty" {
+  with_interview((ann, _) => {
+    _ = ann.withdraw(1, 10_000, 14_000)
+    _ = ann.withdraw(1, 30_000, 36_000)
+    expect ann.retract(1, 30_000, 40_000).int_at("passage_count") == 0
+    for report in ["drafts", "airings"] {
+      expect producer().get("/retractions/1/{report}").body == `{"items":[]}`
+    }
+
+    _ = ann.retract(1, 0, day_ms)
+    expect drafts_in("/retractions/2/drafts")
+      == ["draft 1: 24500 to 18000, clips [1], orphaned [0], review []"]
+    expect airings_in("/retractions/2/airings") == [(1, [1])]
+  })
+}
+
+test "narration that one passage shortens and the next orphans is only orphaned" {
+  with_interview((ann, _) => {
+    clip = log_clip(1, 64_000, 78_000)
+    _ = arrange(1, [narrate(1000, clip), play(clip)])
+    _ = ann.withdraw(1, 53_999, 64_001)
+    log_line(1, ann, 70_000, 71_000, "in between")
+    _ = ann.withdraw(1, 65_999, 76_002)
+    expect producer().delete("/lines/9").status() == 204
+
+    _ = ann.retract(1, 60_000, day_ms)
+    expect drafts_in("/withdrawals/3/drafts")
+      == ["draft 2: 4996 to 2998, clips [3], orphaned [], review [0]"]
+    expect drafts_in("/retractions/1/drafts")
+      == ["draft 2: 4996 to 1000, clips [3], orphaned [0], review []"]
+  })
+}
+
+test "lines that are logged later have their own reports, and leave the retraction's alone" {
+  with_interview((ann, _) => {
+    _ = ann.retract(1, 0, 100_000)
+    log_line(1, ann, 38_500, 39_500, "late")
+    expect drafts_in("/retractions/1/drafts") == [after_everything]
+    expect airings_in("/retractions/1/airings") == [(1, [1, 2])]
+    expect drafts_in("/withdrawals/5/drafts")
+      == ["draft 1: 18000 to 16500, clips [2], orphaned [], review [2]"]
+    expect airings_in("/withdrawals/5/airings") == [(1, [2])]
+  })
+}
+
+test "a retraction's reports are paged newest first, and pass over clips between its passages" {
+  with_interview((ann, _) => {
+    (between, last) = (log_clip(1, 20_000, 30_000), log_clip(1, 77_999, 80_000))
+    for clip in [last, between, last, between] { _ = air(arrange(1, [play(clip)])) }
+    _ = ann.retract(1, 0, day_ms)
+    _ = air(arrange(1, [play(last)]))
+
+    for (report, id) in [("drafts", "draft_id"), ("airings", "airing_id")] {
+      first = producer().get("/retractions/1/{report}?limit=2")
+      second = producer().get("/retractions/1/{report}?limit=2&after={first.text_at("next")}")
+      expect first.int_at("items.0.{id}") == 4 and first.int_at("items.1.{id}") == 2
+      expect second.int_at("items.0.{id}") == 1 and second.int_at("items.size") == 1
+      expect not second.contains(`"next"`)
+    }
+  })
+}
+
+test "the minute of doubt applies to all of a retraction's passages" {
+  with_interview((ann, _) => {
+    withdrawn_at = json.parse(ann.retract(1, 0, day_ms).body).at("withdrawn_at").decode<Moment>()
+    move_clock(1h)
+    for later in [1m, 1m + 1ms] { _ = air(1, withdrawn_at + later) }
+    expect airings_in("/retractions/1/airings") == [(2, [1, 2]), (1, [1, 2])]
+  })
 }
