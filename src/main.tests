@@ -29,6 +29,7 @@ fn Stretch.first(self) -> Int { min(@from, @to) }
 fn Stretch.last(self) -> Int { max(@from, @to) }
 fn Stretch.start_ms(self) -> Int { @first() * tick_ms }
 fn Stretch.end_ms(self) -> Int { (@last() + 1) * tick_ms }
+fn Stretch.times(self) -> Times { Times { start_ms: @start_ms(), end_ms: @end_ms() } }
 fn Stretch.ticks(self) -> List<Int> { List.filled_by(@last() + 1 - @first(), i => @first() + i) }
 
 fn Stretch.has(self, tape: Tape, tick: Int) -> Bool {
@@ -61,8 +62,8 @@ fn ModelDraft.running_ms(self) -> Int {
   @clips.sum(clip => narration_ms + clip.ticks.size * tick_ms)
 }
 
-fn ModelDraft.clips_playing(self, passage: Stretch) -> List<Int> {
-  @clips.filter(clip => clip.plays(passage)).map(clip => clip.id)
+fn ModelDraft.clips_playing(self, passages: [Stretch]) -> List<Int> {
+  @clips.filter(clip => passages.any(passage => clip.plays(passage))).map(clip => clip.id)
 }
 
 // Returns the positions of the narration that introduces the chosen clips.
@@ -87,6 +88,16 @@ fn ModelDraft.remove(edit self, passage: Stretch) {
 
 data Named is Json { id: Int }
 data Listed is Json { id: Int, running_ms: Int, orphaned_narration: List<Int> }
+
+data Preview is Json { passages: List<Times>, line_ids: List<Int> }
+
+data ListedWithdrawal is Json {
+  tape_id: Int,
+  speaker_id: Int,
+  span: Times,
+  withdrawn_at: Moment,
+  retraction_id: Int?,
+}
 
 data DraftReport is Json {
   episode: Named,
@@ -160,6 +171,13 @@ data ModelLine { id: Int, speaker: Speaker, stretch: Stretch, words: Text }
 
 data ModelWithdrawal { speaker: Speaker, passage: Stretch, at: Moment, drafts: List<DraftReport> }
 
+data ModelRetraction {
+  speaker: Speaker,
+  stretch: Stretch,
+  passages: List<Stretch>,
+  drafts: List<DraftReport>,
+}
+
 // Exported audio is a copy of a draft, which no later withdrawal reaches.
 data Export { audio: ModelDraft, at: Moment }
 data Broadcast { export: Export, at: Moment }
@@ -170,6 +188,7 @@ type Model {
   lines: List<ModelLine> = [],
   batches_sent: Int = 0,
   withdrawn: List<ModelWithdrawal> = [],
+  retracted: List<ModelRetraction> = [],
   drafts: List<ModelDraft> = [],
   exports: List<Export> = [],
   aired: List<Broadcast> = [],
@@ -189,26 +208,39 @@ fn Model.may_withdraw(self, speaker: Speaker, passage: Stretch) -> Bool {
   @speaks(speaker, passage.tape, passage.first()) and @speaks(speaker, passage.tape, passage.last())
 }
 
-fn Model.log(edit self, speaker: Speaker, stretch: Stretch) {
+// The lines are all on one tape.
+fn Model.log(edit self, batch: [(Speaker, Stretch)]) {
+  tape = batch[0].1.tape
   @batches_sent += 1
-  words = "line {@batches_sent}"
-  line = said(@people[Int(speaker)], stretch.start_ms(), stretch.end_ms(), words)
-  reply = log_lines(stretch.tape.id(), [line])
-  if @withdrawn.any(each => each.speaker == speaker and each.passage.meets(stretch)) {
-    expect reply.status() == 409
-    return
-  }
+  words = "batch {@batches_sent}"
+  reply = log_lines(
+    tape.id(),
+    batch.map(((speaker, stretch)) => {
+      said(@people[Int(speaker)], stretch.start_ms(), stretch.end_ms(), words)
+    }),
+  )
 
-  expect reply.status() == 201
-  listed = json.parse(producer().get("/tapes/{stretch.tape.id()}/lines").body)
-  for each in listed.at("items").items() {
-    if each.at("words").opt_text() == some(words) {
-      @lines.push(ModelLine { id: each.at("id").int(), speaker, stretch, words })
+  for (speaker, stretch) in batch {
+    if @withdrawn.any(each => each.speaker == speaker and each.passage.meets(stretch)) {
+      expect reply.status() == 409
       return
     }
   }
 
-  panic("{words} was accepted, but isn't listed")
+  expect reply.status() == 201
+  listed = json.decode<Page<Named>>(producer().get("/tapes/{tape.id()}/lines").body)
+  ids = listed.items.map(line => line.id).sorted()
+  for at, (speaker, stretch) in batch {
+    is_retracted = @retracted.any(each => each.speaker == speaker and each.stretch.meets(stretch))
+    id = ids[ids.size - batch.size + at]
+    @lines.push(ModelLine { id, speaker, stretch, words: if is_retracted { "-" } else { words } })
+  }
+
+  for each in copy @retracted {
+    if batch.any(((speaker, stretch)) => each.speaker == speaker and each.stretch.meets(stretch)) {
+      for passage in @new_passages(each.speaker, each.stretch) { @take(each.speaker, passage) }
+    }
+  }
 }
 
 // A generated number picks one of the things that there are, counting back from the latest.
@@ -254,12 +286,12 @@ fn Model.air(edit self, pick: Pick) {
 // Records a broadcast whose audio was exported just before one of the withdrawals.
 fn Model.air_earlier(edit self, pick: Pick, missed: Pick) {
   if @withdrawn.is_empty() { return }
-  first_missed = position(missed, @withdrawn.size)
+  missed_at = @withdrawn[position(missed, @withdrawn.size)].at
   var draft = copy @drafts[position(pick, @drafts.size)]
   for edit clip in draft.clips { clip.ticks = clip.logged.ticks() }
-  for each in @withdrawn[..first_missed] { draft.remove(each.passage) }
+  for each in @withdrawn.filter(each => each.at < missed_at) { draft.remove(each.passage) }
 
-  @exports.push(Export { audio: draft, at: @withdrawn[first_missed].at - 100ms })
+  @exports.push(Export { audio: draft, at: missed_at - 100ms })
   @air_export(0)
 }
 
@@ -284,28 +316,88 @@ fn Model.withdraw(edit self, speaker: Speaker, passage: Stretch) {
   }
 
   expect reply.status() == 200 and reply.int_at("id") == @withdrawn.size + 1
+  @take(speaker, passage)
+}
+
+// The server has already done this.
+fn Model.take(edit self, speaker: Speaker, passage: Stretch, retraction_id: Int? = none) {
   for edit line in @lines {
     if line.speaker == speaker and line.stretch.meets(passage) { line.words = "-" }
   }
 
-  var drafts = List<DraftReport>()
-  for edit draft in @drafts {
-    before = copy draft
-    draft.remove(passage)
-    if draft != before { drafts.push(draft.report_since(before)) }
-  }
+  before = copy @drafts
+  for edit draft in @drafts { draft.remove(passage) }
 
-  at = json.parse(reply.body).at("withdrawn_at").decode<Moment>()
-  @withdrawn.push(ModelWithdrawal { speaker, passage, at, drafts })
-  @expect_reports(@withdrawn.size)
+  listed = oldest_first<ListedWithdrawal>("/withdrawals")[@withdrawn.size]
+  expect listed.speaker_id == @people[Int(speaker)].id and listed.tape_id == passage.tape.id()
+  expect listed.span == passage.times() and listed.retraction_id == retraction_id
+
+  drafts = @reports_since(before)
+  @withdrawn.push(ModelWithdrawal { speaker, passage, at: listed.withdrawn_at, drafts })
+  @expect_reports("/withdrawals/{@withdrawn.size}", [passage], drafts)
 }
 
-fn Model.expect_reports(self, id: Int) {
-  withdrawal = @withdrawn[id - 1]
+fn Model.reports_since(self, before: [ModelDraft]) -> List<DraftReport> {
+  var reports = List<DraftReport>()
+  for at, draft in @drafts {
+    if draft != before[at] { reports.push(draft.report_since(before[at])) }
+  }
+
+  reports
+}
+
+// This tries every passage in the stretch.
+fn Model.new_passages(self, speaker: Speaker, stretch: Stretch) -> List<Stretch> {
+  own = stretch.ticks()
+    .flat_map(
+      first => stretch.ticks()
+        .filter(last => first <= last)
+        .map(last => on(stretch.tape, first, last))
+    )
+    .filter(passage => @may_withdraw(speaker, passage))
+  own.filter(passage => {
+    own.all(other => other == passage or not passage.is_in(other))
+      and not @withdrawn.any(each => each.speaker == speaker and passage.is_in(each.passage))
+  })
+}
+
+// Each retraction is previewed first.
+fn Model.retract(edit self, speaker: Speaker, stretch: Stretch) {
+  person = @people[Int(speaker)]
+  previewed = person.preview(stretch.tape.id(), stretch.start_ms(), stretch.end_ms())
+  reply = person.retract(stretch.tape.id(), stretch.start_ms(), stretch.end_ms())
+  earlier = @retracted.find_where(each => each.speaker == speaker and stretch.is_in(each.stretch))
+  if earlier is some(same) {
+    expect reply.status() == 200 and reply.int_at("id") == same + 1
+    expect json.decode<Preview>(previewed.body) == Preview { passages: [], line_ids: [] }
+    return
+  }
+
+  lines = @lines.filter(line => line.speaker == speaker and line.stretch.meets(stretch))
+  if lines.is_empty() {
+    expect reply.status() == 403 and previewed.status() == 403
+    return
+  }
+
+  passages = @new_passages(speaker, stretch)
+  losing_words = lines.filter(line => line.words != "-").sorted_by(line => line.stretch.first())
+  expect json.decode<Preview>(previewed.body) == Preview {
+    passages: passages.map(passage => passage.times()),
+    line_ids: losing_words.map(line => line.id),
+  }
+
+  id = @retracted.size + 1
+  expect reply.int_at("id") == id and reply.int_at("passage_count") == passages.size
+  before = copy @drafts
+  for passage in passages { @take(speaker, passage, id) }
+  @retracted.push(ModelRetraction { speaker, stretch, passages, drafts: @reports_since(before) })
+}
+
+fn Model.expect_reports(self, path: Str, passages: [Stretch], drafts: [DraftReport]) {
   var heard = List<AiringReport>()
   for at, broadcast in @aired {
     audio = broadcast.export.audio
-    clip_ids = audio.clips_playing(withdrawal.passage)
+    clip_ids = audio.clips_playing(passages)
     if clip_ids.is_empty() { continue }
     heard.push(AiringReport {
       episode: Named { id: audio.episode.id() },
@@ -317,8 +409,8 @@ fn Model.expect_reports(self, id: Int) {
     })
   }
 
-  expect oldest_first<DraftReport>("/withdrawals/{id}/drafts") == withdrawal.drafts
-  expect oldest_first<AiringReport>("/withdrawals/{id}/airings") == heard
+  expect oldest_first<DraftReport>("{path}/drafts") == drafts
+  expect oldest_first<AiringReport>("{path}/airings") == heard
 }
 
 fn Model.words(self, is_chosen: fn(ModelLine) -> Bool) -> List<Text> {
@@ -336,9 +428,18 @@ fn Model.expect_transcripts_and_drafts(self) {
   for draft in @drafts { expect_draft(draft) }
 }
 
-// Nothing that has happened since a withdrawal may have changed its report of drafts.
+// Nothing that has happened since a withdrawal or a retraction may have changed its report of
+// drafts.
 fn Model.expect_lists(self) {
-  for id in 1..=@withdrawn.size { @expect_reports(id) }
+  expect oldest_first<ListedWithdrawal>("/withdrawals").size == @withdrawn.size
+  for at, each in @withdrawn {
+    @expect_reports("/withdrawals/{at + 1}", [each.passage], each.drafts)
+  }
+
+  for at, each in @retracted {
+    @expect_reports("/retractions/{at + 1}", each.passages, each.drafts)
+  }
+
   for speaker in Speaker.all {
     expect words_at(@people[Int(speaker)].client, "/my/lines")
       == @words(line => line.speaker == speaker)
@@ -356,6 +457,7 @@ type Cut = Stretch where it.from != it.to
 
 type Action =
   | log(Speaker, Stretch)
+  | log_two(Speaker, Stretch, Speaker, Stretch)
   | delete_line(Pick)
   | arrange(Episode, Cut, Cut)
   | export(Pick)
@@ -364,6 +466,7 @@ type Action =
   | air_earlier(Pick, Pick)
   | withdraw(Speaker, Stretch)
   | withdraw_line(Pick)
+  | retract(Speaker, Stretch)
   | crash
 
 type Actions = List<Action> where it.size <= 20
@@ -383,7 +486,7 @@ fn compare(actions: [Action]) {
     var model = Model { people: Speaker.all.map(speaker => add_person(speaker.name)) }
     for tape in Tape.all { expect add_tape() == tape.id() }
     for episode in Episode.all { expect add_episode() == episode.id() }
-    for (speaker, stretch) in transcript { model.log(speaker, stretch) }
+    for (speaker, stretch) in transcript { model.log([(speaker, stretch)]) }
 
     for action in actions {
       move_clock(2m)  // so that each withdrawal is surely over before the next step
@@ -393,10 +496,14 @@ fn compare(actions: [Action]) {
         :air_export(pick) => model.air_export(pick)
         :air(pick) => model.air(pick)
         :air_earlier(pick, missed) => model.air_earlier(pick, missed)
-        :log(speaker, stretch) => model.log(speaker, stretch)
+        :log(speaker, stretch) => model.log([(speaker, stretch)])
+        :log_two(speaker, stretch, next, more) => {
+          model.log([(speaker, stretch), (next, Stretch { ..more, tape: stretch.tape })])
+        }
         :delete_line(pick) => model.delete_line(pick)
         :withdraw_line(pick) => model.withdraw_line(pick)
         :withdraw(speaker, passage) => model.withdraw(speaker, passage)
+        :retract(speaker, stretch) => model.retract(speaker, stretch)
         :crash => {
           kill()
           start([])
@@ -421,6 +528,40 @@ const opening: List<Action> = [
 test "the server agrees with a plain model" (actions: Actions) {
   set_time_limit(5m)
   compare(opening + actions)
+}
+
+// The mill is left with lines at its end alone, so most that follow there are over a retraction.
+const half_logged: List<Action> = [
+  :delete_line(4),
+  :delete_line(3),
+  :delete_line(2),
+  :log(:ann, on(:mill, 12, 13)),
+  :log(:bo, on(:mill, 14, 15)),
+  :retract(:ann, on(:mill, 4, 12)),
+  :retract(:bo, on(:mill, 2, 15)),
+  :retract(:ann, on(:mill, 1, 15)),
+]
+
+test "the server agrees with the model on a tape that was retracted half logged" (
+  actions: Actions,
+) {
+  set_time_limit(5m)
+  compare(opening + half_logged + actions)
+}
+
+test "the model agrees on late lines, and on broadcasts from just before them" {
+  compare(
+    opening + half_logged + [
+      :log_two(:ann, on(:mill, 3, 5), :bo, on(:mill, 7, 8)),
+      :air_earlier(0, 0),
+      :log(:ann, on(:mill, 0, 1)),
+      :air(0),
+      :log_two(:ann, on(:mill, 10, 10), :bo, on(:mill, 0, 0)),
+      :log(:ann, on(:mill, 11, 11)),  // This is refused, since that pause has gone.
+      :retract(:ann, on(:mill, 0, 15)),
+      :retract(:ann, on(:mill, 5, 6)),
+    ]
+  )
 }
 
 test "a passage that's already withdrawn isn't refused for ending in a pause" {
