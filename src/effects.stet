@@ -79,6 +79,10 @@ pub fn effect_of(taken: [Withdrawal], items: [Item], earlier: [Withdrawal]) -> E
 
   before = lay_out(items, earlier)
   clip_ids = before.clips_that_play(taken)
+  prove every i in 0..items.size {
+    if items[i] is :clip(clip) and takes_from(taken, clip, earlier) { clip_ids.has(clip.id) }
+  }
+
   if clip_ids.is_empty() {
     proof keeps_its_length(taken, items, earlier)
     return none

@@ -45,11 +45,50 @@ fn is_withdrawn(line: Turn, earlier: [Passage]) -> Bool {
   earlier.any(passage => passage.speaker_id == line.speaker_id and passage.span.overlaps(line.span))
 }
 
+spec fn is_retracted(passage: Passage, met: [Retraction]) -> Bool {
+  any each in met {
+    each.speaker_id == passage.speaker_id and passage.span.is_inside(each.span)
+  }
+}
+
+spec fn takes(passages: [Passage], speaker_id: Int, ms: Int) -> Bool {
+  any passage in passages { passage.speaker_id == speaker_id and passage.span.has(ms) }
+}
+
+// Each millisecond that its speaker says in its stretch is withdrawn.
+spec fn is_carried_out(
+  retraction: Retraction,
+  turns: [Turn],
+  added: [Passage],
+  earlier: [Passage],
+) -> Bool {
+  every ms: Int {
+    if retraction.span.has(ms) and ownership.speaks_at(retraction.speaker_id, ms, turns) {
+      takes(added, retraction.speaker_id, ms) or takes(earlier, retraction.speaker_id, ms)
+    }
+  }
+}
+
 // What one retraction withdraws counts as earlier for the next.
 fn passages_to_add(met: [Retraction], turns: [Turn], earlier: [Passage]) -> List<Passage> {
+  // Only a speaker's own passages are taken, from stretches that they retracted.
+  claim every passage in result {
+    ownership.belongs_to(passage.speaker_id, passage.span, turns) and is_retracted(passage, met)
+  }
+
+  claim every retraction in met { is_carried_out(retraction, turns, result, earlier) }
+
   talk = Talk(turns)
   var withdrawn = earlier.group_by(passage => passage.speaker_id), added = List<Passage>()
-  for retraction in met {
+  for at, retraction in met {
+    invariant every speaker_id, own in withdrawn {
+      every passage in own {
+        passage.speaker_id == speaker_id and (earlier.has(passage) or added.has(passage))
+      }
+    }
+
+    invariant every i in 0..at { is_carried_out(met[i], turns, added, earlier) }
+
     speaker_id = retraction.speaker_id
     edit own = withdrawn.get_or_insert(speaker_id, [])
     passages = retractions.new_passages(

@@ -11,7 +11,7 @@ pub Turn is Row
 // A longer gap may be speech that hasn't been logged yet, which could be anyone's.
 const longest_pause_ms = 10_000
 
-spec fn speaks_at(speaker_id: Int, ms: Int, turns: [Turn]) -> Bool {
+pub spec fn speaks_at(speaker_id: Int, ms: Int, turns: [Turn]) -> Bool {
   any turn in turns { turn.speaker_id == speaker_id and turn.span.has(ms) }
 }
 

@@ -45,6 +45,23 @@ const max_retractions_from_tape = 100
 
 // Returns the speaker's passages in the stretch, less any that's inside one that they've withdrawn.
 pub fn new_passages(talk: Talk, speaker_id: Int, stretch: Span, withdrawn: [Span]) -> List<Span> {
+  claim every passage: Span {
+    result.has(passage)
+      == (talk.own_passages(speaker_id, stretch).has(passage)
+        and not any each in withdrawn { passage.is_inside(each) })
+  }
+
+  claim every passage in result {
+    passage.is_inside(stretch) and ownership.belongs_to(speaker_id, passage, talk.turns)
+  }
+
+  // Nothing that the speaker says in the stretch is left on the air.
+  claim every ms: Int {
+    if stretch.has(ms) and ownership.speaks_at(speaker_id, ms, talk.turns) {
+      spans.covers(result, ms) or spans.covers(withdrawn, ms)
+    }
+  }
+
   earlier = SpanIndex(withdrawn)
   talk.own_passages(speaker_id, stretch).filter(passage => not earlier.contains(passage))
 }
@@ -79,7 +96,56 @@ fn own_on_tape(edit tx: Tx, speaker: SignedIn<Text>, tape_id: Int) -> List<Retra
   tx.all<Retraction>("select * from {own} where tape_id = {tape_id} order by id")
 }
 
+// By the rows that were read, each millisecond that the speaker says in the stretch is in one of
+// these passages, or in an earlier withdrawal of theirs.
+spec fn takes_all_of(
+  stretch: Span,
+  speaker: SignedIn<Text>,
+  tape_id: Int,
+  passages: [Span],
+) -> Bool {
+  any access.turns_during(_, tape_read, span_read) returned turns {
+    any withdrawals.own_on_tape(_, by, tape_asked) returned earlier {
+      tape_read == tape_id
+        and span_read == stretch
+        and tape_asked == tape_id
+        and identical(by, speaker)
+        and every ms: Int {
+          if stretch.has(ms) and ownership.speaks_at(access.account_id(speaker), ms, turns) {
+            spans.covers(passages, ms) or any each in earlier { each.span.has(ms) }
+          }
+        }
+    }
+  }
+}
+
 fn retract(speaker: SignedIn<Text>, edit tx: Tx, stretch: Stretch) -> Retraction {
+  // What's saved is what was asked for, and leaves nothing that the speaker says in it.
+  claim before save(_, by, tape_id, span, passages) {
+    identical(by, speaker)
+      and tape_id == stretch.tape_id
+      and span == stretch.span
+      and takes_all_of(span, speaker, tape_id, passages)
+  }
+
+  // A success was saved just now, unless one of the speaker's retractions already covers it.
+  claim if succeeds {
+    save returned _ or any own_on_tape(_, _, tape_id) returned earlier {
+      tape_id == stretch.tape_id and earlier.has(result) and stretch.span.is_inside(result.span)
+    }
+  }
+
+  // Nothing is refused unread. Up to the quota, a stretch with a line of the speaker's is then
+  // saved.
+  claim if fails { own_on_tape failed _ or access.turns_during called }
+  claim if any own_on_tape(_, _, _) returned earlier { earlier.size < 100 } {
+    after access.turns_during(_, _, _) returned turns {
+      if any turn in turns { turn.speaker_id == access.account_id(speaker) } {
+        save called or withdrawals.own_on_tape failed _
+      }
+    }
+  }
+
   match plan(edit tx, speaker, stretch) {
     :repeat(same) => same
     :withdraw(passages) => save(edit tx, speaker, stretch.tape_id, stretch.span, passages)
