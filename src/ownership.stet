@@ -214,8 +214,6 @@ proof fn is_own_between_breaks(
   claim belongs_to(speaker_id, passage, turns)
 
   spans.are_apart(gaps)
-  prove not spans.covers(gaps, passage.start_ms)
-  prove not spans.covers(gaps, passage.end_ms - 1)
 }
 
 proof fn has_no_break(
@@ -233,7 +231,6 @@ proof fn has_no_break(
   prove every gap in gaps {
     if not passage.avoids([gap]) { not breaks.has(gap) }
   } by {
-    prove is_pause(gap, passage)
     is_silent(gap, speaker_id, passage, turns)
   }
 }

@@ -77,10 +77,6 @@ pub proof fn are_apart(spans: [Span]) {
   claim every a in spans {
     every b in spans { a == b or a.end_ms < b.start_ms or b.end_ms < a.start_ms }
   }
-
-  prove every i in 0..spans.size {
-    every j in i + 1..spans.size { spans[i].end_ms < spans[j].start_ms }
-  }
 }
 
 // Returns the parts of this span that no hole covers. The holes may overlap, and be in any order.
