@@ -250,6 +250,35 @@ test "a speaker's request stores one row if it's a new withdrawal, or else none"
   })
 }
 
+test "a retraction stores a row for itself and each passage, and a preview or a repeat none" (
+  attempts: Attempts,
+) {
+  set_time_limit(5m)
+  with_server(() => {
+    (ann, bo, tape) = (add_person("Ann"), add_person("Bo"), add_tape())
+    _ = log_lines(tape, [
+      said(ann, 0, 2000, "a"),
+      said(bo, 2000, 3000, "b"),
+      said(ann, 3000, 5000, "c"),
+    ])
+    var latest = ann.retract(tape, 0, 1000).int_at("id"), rows = rows_in_all_tables()
+
+    for attempt in attempts {
+      (first, last) = (min(attempt.from, attempt.to), max(attempt.from, attempt.to))
+      sender = attempt.key.map(key => ann.with_key("key {key}")) else ann
+      _ = sender.preview(tape, first * 1000, (last + 1) * 1000)
+      reply = sender.retract(tape, first * 1000, (last + 1) * 1000)
+      expect reply.status() is 200 | 403
+      if reply.status() == 200 and reply.int_at("id") > latest {
+        latest = reply.int_at("id")
+        rows += 1 + reply.int_at("passage_count")
+      }
+
+      expect rows_in_all_tables() == rows
+    }
+  })
+}
+
 test "speakers withdraw at once, while the producer logs the same words again" {
   with_server(() => {
     (speakers, tape) = ([add_person("Ann"), add_person("Bo")], add_tape())
