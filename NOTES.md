@@ -50,7 +50,8 @@ None.
   may be none, and then its reports are empty.
 - A retraction can't be undone. A stretch that's inside one of the speaker's earlier ones on that
   tape returns the oldest such. Otherwise, one with no line of theirs gets 403 `not_your_words`.
-  Otherwise, after 100 on that tape, it gets 409 `too_many_retractions`. Idempotency keys are ignored.
+  Otherwise, after 100 on that tape, it gets 409 `too_many_retractions`. Idempotency keys are
+  ignored.
 - A preview is refused as the retraction would be, and stores nothing. It lists only what would
   newly go, so it leaves out a line that has lost its words already.
 - A line that's logged over its speaker's retraction is stored without its words. With that batch,

@@ -4,6 +4,7 @@ An HTTP service on Postgres for a radio producer who promises interviewees that 
 what they said. She logs tapes, timed lines and clips, and arranges the clips into drafts. No audio
 is stored. When a speaker withdraws a passage, its words are erased, every clip and draft is cut
 around it, and the editor can see the new running times, orphaned narration and aired episodes.
+A speaker can also retract a whole interview or a topic, which withdraws all that they said in it.
 
 ## Running it
 
@@ -49,6 +50,8 @@ tape, and doesn't include its end.
 |-|-|
 | `GET /my/lines` | The caller's own lines |
 | `POST`, `GET /my/withdrawals` | Withdraw `{tape_id, span}`, or list what the caller has withdrawn |
+| `POST`, `GET /my/retractions` | Retract all of the caller's words in `{tape_id, span}`, or list their retractions |
+| `POST /my/retractions/preview` | What retracting that would newly take: `passages` and `line_ids`. It stores nothing |
 | `POST`, `GET /accounts` | `{name, role}` |
 | `POST /accounts/:id/token` | A new token, which ends the last one that this route gave |
 | `POST`, `GET /tapes` | `{title, length_ms}` |
@@ -63,7 +66,15 @@ tape, and doesn't include its end.
 | `GET /withdrawals` | Everyone's withdrawals, newest first |
 | `GET /withdrawals/:id/drafts` | Each draft that it shortened: `before_ms`, `after_ms`, `orphaned_narration` and `narration_to_review` |
 | `GET /withdrawals/:id/airings` | Each broadcast whose audio was exported with some of the passage in it, and its two times |
+| `GET /retractions` | Everyone's retractions, newest first |
+| `GET /retractions/:id/drafts`, `GET /retractions/:id/airings` | The same two reports, with all of a retraction's passages as one withdrawal |
 | `GET /healthz` | Whether the server is up. It needs no token |
+
+A retraction's span may include other people's lines, and run past the tape's end, so 0 to 86400000
+takes a whole interview. It's divided into the speaker's own passages, and each becomes a withdrawal
+with a `retraction_id`. The reply is `{id, tape_id, speaker_id, span, withdrawn_at, passage_count}`.
+A line of theirs that's logged there later is stored without its words, and withdrawn with its
+batch. That withdrawal has no `retraction_id`, and is only in its own reports.
 
 A broadcast is also reported for the withdrawals of the minute before its `exported_at`, which may
 not have been saved yet. An airing that was recorded before `exported_at` was required shows none.
@@ -94,14 +105,15 @@ withdrawals from every tape in the reply, and no piece that they return overlaps
 The draft's length is the sum of what's in that reply. Lists of drafts and reports read a draft with
 the same function, which is proved to ask about all of its tapes.
 
-**Proved,** of the function that works out a withdrawal's effect on a draft, given the earlier ones:
+**Proved,** of the function that works out the effect on a draft of a withdrawal, or of all of a
+retraction's, given the earlier ones:
 - If the draft's length changes, there's a report, with the lengths before and after.
 - It names just the clips that lost something.
-- It names as orphaned just the narration that this withdrawal orphaned, and for review, just the
+- It names as orphaned just the narration that it orphaned, and for review, just the
   narration whose clip it shortened. That's for narration about one of the draft's own clips, and
   saving a draft is proved to refuse any other.
 
-For an airing, the clips that are named are just those with a piece that overlaps the passage, in the
+For an airing, the clips that are named are just those with a piece that overlaps a passage, in the
 cut that it's given. A cut from earlier than the export names every clip that the export's would, so
 counting a doubtful withdrawal as missed leaves no clip out. Choosing the cut from `exported_at` is
 only tested.
@@ -109,18 +121,30 @@ only tested.
 **Proved,** of withdrawing, given the lines and earlier withdrawals that the database returns:
 - A passage is a speaker's own exactly when it begins and ends in their lines, has no millisecond
   that someone else has to themselves, and has no gap of over 10 s between their lines.
-- The function that erases words and adds a withdrawal is only called for the caller's own passage,
-  by lines that the same transaction read. Nothing else uses the two functions of src/access.stet
-  that allow those writes.
-- A speaker's own passage is passed to it, unless they've withdrawn it already, they've reached the
-  quota or the database fails. The quota never stops a whole line of theirs.
+- Three functions add withdrawals: for a single passage, a retraction and a batch of lines. Each is
+  only given passages that are their speaker's own, by lines that the same transaction read. Nothing
+  else uses the functions of src/access.stet that add a withdrawal or erase a speaker's words.
+- A speaker's own passage is passed to the first, unless they've withdrawn it already, they've
+  reached the quota or the database fails. The quota never stops a whole line of theirs.
+
+**Proved,** of retracting, given the lines, retractions and withdrawals that the database returns:
+- A stretch's passages are the longest in it that are the speaker's own, in tape order. None has a
+  millisecond that someone else has to themselves. Just those inside an earlier withdrawal are left
+  out.
+- What's passed on to be saved has, with the speaker's earlier withdrawals, every millisecond that
+  they say in the stretch.
+- A stretch with a line of theirs is saved, unless it's inside an earlier retraction, they've made 100
+  on that tape or the database fails.
+- For a batch of lines, the passages that are worked out are inside the retractions that it meets.
+  With the earlier withdrawals, they have every millisecond that those speakers say there. Finding
+  those retractions, and their order, is only tested.
 
 **Where the proofs stop.** They cover calls that return. They don't see what a SQL statement reads or
 writes, whose token a request has, or how a reply becomes JSON.
 
-**Checked by the database,** at every commit: a withdrawal is never changed or deleted, and none of
-a speaker's lines has words if it overlaps a passage that they've withdrawn. No airing's
-`exported_at` is later than its `aired_at`.
+**Checked by the database,** at every commit: no withdrawal or retraction is ever changed or
+deleted, and none of a speaker's lines has words if it overlaps a passage that they've withdrawn or
+a stretch that they've retracted. No airing's `exported_at` is later than its `aired_at`.
 
 **Only tested:**
 - The SQL, the JSON, and the lengths in a list of drafts.
@@ -130,20 +154,29 @@ a speaker's lines has words if it overlaps a passage that they've withdrawn. No 
   includes an export that's made while a withdrawal is being saved.
 - Which times an airing is refused for, and that airings with no `exported_at` are reported as they
   were before it was required.
-- That withdrawn words are in no table, nor in Postgres's statistics.
-- That a speaker's requests store nothing but their withdrawals.
+- That withdrawn words are in no table, nor in Postgres's statistics, and that words logged over a
+  retraction never reach the database.
+- That a retraction, or a batch and its withdrawals, is saved whole or not at all, even in a race.
+- What a preview lists, which retraction a repeat returns, and when a retraction or a late line is
+  refused.
+- That a speaker's requests store nothing but their withdrawals and retractions.
 - Who may use each route, and read each line.
 - That a speaker's replies and refusals are the same, byte for byte, whatever words someone else
   said. How long a reply takes isn't compared. The compiler does check that only two functions of
   src/access.stet use the opt-out for reading other people's rows.
 
 The tests compare the server with a plain model of two tapes and two episodes, in which lines come
-and go, and exported audio goes out long after. They also try each route as each kind of caller, and
-inject crashes and races. test/full_size.py runs two real servers with a day-long tape, and drafts of
-500 clips from one tape or from 500. test/many_withdrawals.py reads full drafts under as many as
-500,000 withdrawals, which it adds with psql. test/readme_example.py runs the example above.
+and go, speakers retract, and exported audio goes out long after. They also try each route as each
+kind of caller, and inject crashes and races. test/full_size.py runs two real servers with a day-
+long tape, and drafts of 500 clips from one tape or from 500. test/many_withdrawals.py reads full
+drafts under as many as 500,000 withdrawals, which it adds with psql. test/full_retractions.py
+retracts tapes of 20,000 lines. test/readme_example.py runs the example above.
 
 **Size.** Reading a draft reads every withdrawal from its tapes. With 500,000 of those (500 tapes of
 1,000 each), that took 0.7 s by hand, and a page of 20 such drafts took 14 s. A request has 30 s, so
 ask for a smaller page if one fails. A report also reads each earlier draft or airing that had
-already lost the passage, however small the page.
+already lost the passage, however small the page. A draft whose tapes have 1,000,000 withdrawals
+could still be read, and one with 1,500,000 got 507 for its memory.
+
+Retracting 10,000 passages took 1.5 s, and 19,999 took 3 s. Other withdrawals wait for that. A batch
+of 1,000 lines with words took 4 s when their speaker already had 18,000 withdrawals from that tape.
