@@ -109,9 +109,9 @@ the same function, which is proved to ask about all of its tapes.
 retraction's, given the earlier ones:
 - If the draft's length changes, there's a report, with the lengths before and after.
 - It names just the clips that lost something.
-- It names as orphaned just the narration that it orphaned, and for review, just the
-  narration whose clip it shortened. That's for narration about one of the draft's own clips, and
-  saving a draft is proved to refuse any other.
+- It names as orphaned just the narration that it orphaned, and for review, just the narration whose
+  clip it shortened. That's for narration about one of the draft's own clips, and saving a draft is
+  proved to refuse any other.
 
 For an airing, the clips that are named are just those with a piece that overlaps a passage, in the
 cut that it's given. A cut from earlier than the export names every clip that the export's would, so
@@ -167,9 +167,9 @@ a stretch that they've retracted. No airing's `exported_at` is later than its `a
 
 The tests compare the server with a plain model of two tapes and two episodes, in which lines come
 and go, speakers retract, and exported audio goes out long after. They also try each route as each
-kind of caller, and inject crashes and races. test/full_size.py runs two real servers with a day-
-long tape, and drafts of 500 clips from one tape or from 500. test/many_withdrawals.py reads full
-drafts under as many as 500,000 withdrawals, which it adds with psql. test/full_retractions.py
+kind of caller, and inject crashes and races. test/full_size.py runs two real servers with a
+day-long tape, and drafts of 500 clips from one tape or from 500. test/many_withdrawals.py reads
+full drafts under as many as 500,000 withdrawals, which it adds with psql. test/full_retractions.py
 retracts tapes of 20,000 lines. test/readme_example.py runs the example above.
 
 **Size.** Reading a draft reads every withdrawal from its tapes. With 500,000 of those (500 tapes of

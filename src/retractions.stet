@@ -138,6 +138,10 @@ fn retract(speaker: SignedIn<Text>, edit tx: Tx, stretch: Stretch) -> Retraction
   // Nothing is refused unread. Up to the quota, a stretch with a line of the speaker's is then
   // saved.
   claim if fails { own_on_tape failed _ or access.turns_during called }
+  claim before access.turns_during(_, tape_id, span) {
+    tape_id == stretch.tape_id and span == stretch.span
+  }
+
   claim if any own_on_tape(_, _, _) returned earlier { earlier.size < 100 } {
     after access.turns_during(_, _, _) returned turns {
       if any turn in turns { turn.speaker_id == access.account_id(speaker) } {
