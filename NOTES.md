@@ -1,10 +1,16 @@
 # Notes
 
 ## Open questions
-None.
+- May a handle include withdrawn audio? The cut list's ticket shortens one "only where there's no
+  more tape to use", and names just a tape's ends. A withdrawn passage is taken to be no tape to
+  use, so a handle stops at it. Otherwise the producer would be told to copy it into the mix.
+- Can a handle be heard in a broadcast, under a fade? Handles are taken not to be part of the
+  episode. No cut list is stored, and reports go by a draft's pieces, so a passage that's withdrawn
+  later, and was only in a handle, reports no draft or airing. If handles do go out, rule 10 needs
+  an airing to say how long they were.
 
 ## Rules that must always hold
-1. No draft contains even a millisecond of a withdrawn passage.
+1. No draft contains even a millisecond of a withdrawn passage, and nor does any pull in its cut list.
 2. Words that I've withdrawn are erased, and stay erased.
 3. The pieces that survive a withdrawal keep their order.
 4. A withdrawal costs a clip nothing but the passage and any fragment that's too short to use.
@@ -20,6 +26,9 @@ None.
 12. Once I've retracted a stretch, none of my lines that overlap it has words, and no draft has a
     millisecond of them that's inside it, whenever they were logged.
 13. A retraction never takes a millisecond that someone else is then logged as saying alone.
+14. A cut list has exactly the draft's pieces, in order, and handles change neither `at_ms` nor
+    `running_ms`.
+15. Every pull has all of its piece, stays on its tape, and has at most `handle_ms` more at each end.
 
 ## Other rules
 - There is one production. All editors and producers see everything, and producers are trusted,
@@ -65,6 +74,9 @@ None.
 - Narration may be about one of its draft's clips. Once orphaned, it stays in that draft and in its
   running time, for the producer to leave out of the next.
 - A draft that has aired is cut like any other.
+- A handle stops at the nearest withdrawn passage on its tape, whoever withdrew it, even if that's
+  outside the clip. It may use a fragment that's too short to be a piece. Like a clip, it may use
+  the parts of a retracted stretch that weren't withdrawn.
 - A report of drafts has those that existed at the withdrawal, with their lengths just before and
   after it. A report of airings also has those that went out or were recorded later, but were
   exported before it.
