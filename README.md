@@ -62,6 +62,7 @@ tape, and doesn't include its end.
 | `POST`, `GET /episodes` | `{title}` |
 | `POST`, `GET /episodes/:id/drafts` | Save an edit as a new draft, or list every edit's running time |
 | `GET /drafts/:id` | The running order. Narration is `intact`, `clip_shortened` or `orphaned` |
+| `GET /drafts/:id/cuts` | The cut list: each piece that the draft plays, and the tape to copy for it. It takes `?handle_ms=` |
 | `POST /drafts/:id/airings`, `GET /airings` | `{exported_at, aired_at}`: when the audio was taken from the draft, and when it went out. Both are required |
 | `GET /withdrawals` | Everyone's withdrawals, newest first |
 | `GET /withdrawals/:id/drafts` | Each draft that it shortened: `before_ms`, `after_ms`, `orphaned_narration` and `narration_to_review` |

@@ -10,11 +10,14 @@ import server/row
 import server/verbs { Verbs }
 import ./access { Producer }
 import ./clips
+import ./cut_list { Cut }
 import ./cutting { Clip }
 import ./effects { Effect }
 import ./episodes
+import ./handles { HandleMs }
 import ./running_order { Item, Narration, RunningOrder, Slot }
 import ./spans
+import ./tapes
 import ./wire { Added, LengthMs, Words }
 import ./withdrawals { Together, Withdrawal }
 
@@ -26,6 +29,7 @@ pub fn add_routes(edit router: http.Router<Text>) {
   router.with(wire.cutting_limits, group => {
     group.query("GET /episodes/:id/drafts", list_drafts)
     group.query("GET /drafts/:id", show_draft)
+    group.query("GET /drafts/:id/cuts", show_cuts)
   })
 }
 
@@ -238,6 +242,20 @@ fn show_draft(staff: Staff<Text>, edit tx: Tx, id: Int) -> Summary {
   draft = find(edit tx, staff, id)
   order = contents(edit tx, staff, id).now()
   Summary { ..draft.summary(order), items: order.slots }
+}
+
+data Handles is http.Query { handle_ms: HandleMs = 2000 }
+data CutList is Json { draft_id: Int, running_ms: Int, cuts: List<Cut> }
+
+fn show_cuts(staff: Staff<Text>, edit tx: Tx, id: Int, wanted: Handles) -> CutList {
+  draft = find(edit tx, staff, id)
+  stored = contents(edit tx, staff, id)
+  tape_ids = stored.items.filter_map(item => if item is :clip(clip) { clip.tape_id } else { none })
+  used = tapes.by_id(edit tx, staff, tape_ids)
+
+  order = stored.now()
+  cuts = cut_list.cuts_of(order.slots, stored.withdrawals, used, wanted.handle_ms)
+  CutList { draft_id: draft.id, running_ms: order.running_ms, cuts }
 }
 
 // Each draft on a page has to be cut, so these pages are short.

@@ -23,6 +23,11 @@ pub fn find(edit tx: Tx, staff: Staff<Text>, id: Int) -> Tape {
   error.found(tx.find<Tape>(access.tapes(staff), id))
 }
 
+pub fn by_id(edit tx: Tx, staff: Staff<Text>, ids: [Int]) -> Map<Int, Tape> {
+  found = tx.all<Tape>("select * from {access.tapes(staff)} where id = any({ids})")
+  Map.of(found, tape => (tape.id, tape))
+}
+
 pub fn Tape.check_holds(self, span: Span) {
   error.check(span.end_ms <= @length_ms, "That runs past the end of the tape.", code: "past_end")
 }
