@@ -1,4 +1,5 @@
 import keys
+import tasks
 import server/scenarios { TestClient, anonymous }
 import ./studio {
   Person, Times, add_episode, add_person, add_tape, arrange, log_clip, log_line, narrate, play,
@@ -123,6 +124,17 @@ test "a handle passes over anyone's lines, until they're withdrawn or retracted"
     expect ask(1).pulls()[0] == "19500-32000"
     log_line(1, ann, 30_700, 31_000, "Well")
     expect ask(1).pulls()[0] == "19500-30700"
+  })
+}
+
+test "a cut list that's read during a withdrawal has all of its effect or none" {
+  with_draft(ann => {
+    before = ask(1)
+    (withdrawal, during) =
+      simulate(only: [], () => tasks.all(() => ann.withdraw(1, 22_000, 25_000), () => ask(1)))
+    after = ask(1)
+    expect withdrawal.status() == 200 and after != before
+    expect during == before or during == after
   })
 }
 

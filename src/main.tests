@@ -118,6 +118,9 @@ data AiringReport is Json {
   clip_ids: List<Int>,
 }
 
+data CutList is Json { draft_id: Int, running_ms: Int, cuts: List<ListedCut> }
+data ListedCut { item: Int, clip_id: Int, tape_id: Int, at_ms: Int, span: Times, pull: Times }
+
 fn oldest_first<T: Json + Owned + Copy>(path: Str) -> List<T> {
   json.decode<Page<T>>(producer().get(path).body).items.reversed()
 }
@@ -419,13 +422,54 @@ fn Model.words(self, is_chosen: fn(ModelLine) -> Bool) -> List<Text> {
     .map(line => copy line.words)
 }
 
+const handle_ticks = 3
+
+// Returns how many ticks there are to use beyond this one, going back (-1) or on (1). A tape's end
+// is too far off to matter here.
+fn Model.handle(self, tape: Tape, tick: Int, direction: Int) -> Int {
+  for taken in 0..handle_ticks {
+    next = tick + direction * (taken + 1)
+    if next < 0 or @withdrawn.any(each => each.passage.has(tape, next)) { return taken }
+  }
+
+  handle_ticks
+}
+
+fn Model.expect_cut_list(self, draft: ModelDraft) {
+  var cuts = List<ListedCut>(), at_ms = 0
+  for at, clip in draft.clips {
+    at_ms += narration_ms
+    tape = clip.logged.tape
+    firsts = clip.ticks.filter(tick => not clip.ticks.has(tick - 1))
+    lasts = clip.ticks.filter(tick => not clip.ticks.has(tick + 1))
+    for n, first in firsts {
+      span = on(tape, first, lasts[n]).times()
+      pull = Times {
+        start_ms: span.start_ms - @handle(tape, first, -1) * tick_ms,
+        end_ms: span.end_ms + @handle(tape, lasts[n], 1) * tick_ms,
+      }
+
+      item = 2 * at + 1
+      cuts.push(ListedCut { item, clip_id: clip.id, tape_id: tape.id(), at_ms, span, pull })
+      at_ms += span.end_ms - span.start_ms
+    }
+  }
+
+  reply = producer().get("/drafts/{draft.id}/cuts?handle_ms={handle_ticks * tick_ms}")
+  expect json.decode<CutList>(reply.body)
+    == CutList { draft_id: draft.id, running_ms: draft.running_ms(), cuts }
+}
+
 fn Model.expect_transcripts_and_drafts(self) {
   for tape in Tape.all {
     expect words_at(producer(), "/tapes/{tape.id()}/lines")
       == @words(line => line.stretch.tape == tape)
   }
 
-  for draft in @drafts { expect_draft(draft) }
+  for draft in @drafts {
+    expect_draft(draft)
+    @expect_cut_list(draft)
+  }
 }
 
 // Nothing that has happened since a withdrawal or a retraction may have changed its report of
