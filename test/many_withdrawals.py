@@ -8,12 +8,15 @@ from functools import cache
 from studio import DAY_MS, air, call, run, span, timed
 
 ITEMS = 500
+HANDLE_MS = 10_000
 
 # The number of tapes, the withdrawals from each, and how far apart those are. On one tape, a speaker
-# has a quota of 1,000, and can then withdraw each of 20,000 lines.
+# has a quota of 1,000, and can then withdraw each of 20,000 lines. Many speakers could leave a
+# piece for nearly every second, which makes the longest cut list.
 SPREADS = {
     "over one tape": (1, 21_000, 4000),
     "packed into one tape": (1, 21_000, 4),
+    "every second": (1, 86_313, 1001),
     "from 500 tapes": (500, 999, 2000),
 }
 
@@ -47,6 +50,26 @@ def played_ms(start_ms, length_ms, holes):
     return sum(gap for gap in (b - a - 1 for a, b in zip(edges, edges[1:])) if gap >= 1000)
 
 
+def pull(piece, holes):
+    """Widens a piece by its handles, as far as the withdrawn milliseconds on either side."""
+    at = bisect_left(holes, piece["start_ms"])
+    first_ms = holes[at - 1] + 1 if at > 0 else 0
+    last_ms = holes[at] if at < len(holes) else DAY_MS
+    return {"start_ms": max(piece["start_ms"] - HANDLE_MS, first_ms),
+            "end_ms": min(piece["end_ms"] + HANDLE_MS, last_ms)}
+
+
+def cuts_of(shown, holes_on):
+    cuts = []
+    for item, slot in enumerate(shown["items"]):
+        content, at_ms = slot["content"], slot["at_ms"]
+        for piece in content.get("pieces", []):
+            cuts.append({"item": item, "clip_id": content["clip_id"], "tape_id": content["tape_id"],
+                         "at_ms": at_ms, "span": piece, "pull": pull(piece, holes_on(content["tape_id"]))})
+            at_ms += piece["end_ms"] - piece["start_ms"]
+    return cuts
+
+
 @cache
 def log_clip(tape, start_ms, length_ms):
     return call(f"/tapes/{tape}/clips", {"span": span(start_ms, length_ms)})["id"]
@@ -77,12 +100,18 @@ def check_spread(name, tape_count, count, every_ms):
 
     holes = [n * every_ms for n in range(1, count + 1)]
     with_last = sorted(holes + [last_ms])
+
+    def holes_on(tape):
+        return with_last if tape == tapes[0] else holes
+
     lengths = []
     for how, (draft, clips, narrated) in reversed(drafts.items()):
         before_ms = narrated + sum(played_ms(start, length, holes) for _, start, length in clips)
-        after_ms = narrated + sum(
-            played_ms(start, length, with_last if tape == tapes[0] else holes) for tape, start, length in clips)
-        assert timed(f"{name}: show {how}", lambda: call(f"/drafts/{draft}"))["running_ms"] == after_ms
+        after_ms = narrated + sum(played_ms(start, length, holes_on(tape)) for tape, start, length in clips)
+        shown = timed(f"{name}: show {how}", lambda: call(f"/drafts/{draft}"))
+        assert shown["running_ms"] == after_ms
+        cut_list = timed(f"{name}: cut {how}", lambda: call(f"/drafts/{draft}/cuts?handle_ms={HANDLE_MS}"))
+        assert cut_list == {"draft_id": draft, "running_ms": after_ms, "cuts": cuts_of(shown, holes_on)}
         lengths.append((before_ms, after_ms))
 
     listed = timed(f"{name}: list drafts", lambda: call(f"/episodes/{episode}/drafts"))["items"]
