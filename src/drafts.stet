@@ -248,6 +248,27 @@ data Handles is http.Query { handle_ms: HandleMs = 2000 }
 data CutList is Json { draft_id: Int, running_ms: Int, cuts: List<Cut> }
 
 fn show_cuts(staff: Staff<Text>, edit tx: Tx, id: Int, wanted: Handles) -> CutList {
+  // It has just the pieces and the length that the draft plays, whatever handles were asked for.
+  claim if succeeds {
+    any contents(_, _, draft_id) returned stored {
+      draft_id == id
+        and result.running_ms == stored.now().running_ms
+        and cut_list.are_pieces_of(result.cuts, stored.now().slots)
+    }
+  }
+
+  // Each pull is as long as it can be, given its tape and the withdrawals that were read for it.
+  claim if succeeds {
+    any contents(_, _, _) returned stored {
+      any tapes.by_id(_, _, _) returned used {
+        every cut in result.cuts {
+          clips.were_read_for(stored.withdrawals, cut.tape_id)
+            and cut.has_longest_pull(stored.withdrawals, used, wanted.handle_ms)
+        }
+      }
+    }
+  }
+
   draft = find(edit tx, staff, id)
   stored = contents(edit tx, staff, id)
   tape_ids = stored.items.filter_map(item => if item is :clip(clip) { clip.tape_id } else { none })
