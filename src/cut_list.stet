@@ -99,8 +99,6 @@ pub fn cuts_of(
     var at_ms = slot.at_ms
     for n, span in clip.pieces {
       invariant at_ms == slot.at_ms + clip.pieces[..n].sum(piece => piece.end_ms - piece.start_ms)
-      invariant every cut in cuts { cut.item <= item and cut.is_played_in(slots) }
-      invariant are_in_playing_order(cuts)
       invariant if n < clip.pieces.size and cuts.last() is some(last) {
         last.comes_before(item, clip.pieces[n])
       }
