@@ -77,6 +77,14 @@ with a `retraction_id`. The reply is `{id, tape_id, speaker_id, span, withdrawn_
 A line of theirs that's logged there later is stored without its words, and withdrawn with its
 batch. That withdrawal has no `retraction_id`, and is only in its own reports.
 
+A cut list is `{draft_id, running_ms, cuts}`, all in one reply. Each piece has a cut, in playing
+order, which is `{item, clip_id, tape_id, at_ms, span, pull}`. `item` is its clip's position in the
+draft, `at_ms` is when it begins in the episode, and `span` is the piece. `pull` is the tape to copy:
+the piece, with a handle at each end to fade over. `handle_ms` is from 0 to 10000, and 2000 if it's
+left out. A handle is only shorter where it meets its tape's start or end, or a withdrawn passage.
+Pulls may overlap, and reach outside their clips. A cut list isn't stored, and reports don't count
+handles, so ask for a new one after any withdrawal from the draft's tapes.
+
 A broadcast is also reported for the withdrawals of the minute before its `exported_at`, which may
 not have been saved yet. An airing that was recorded before `exported_at` was required shows none.
 
@@ -105,6 +113,14 @@ no copy that a withdrawal could miss.
 withdrawals from every tape in the reply, and no piece that they return overlaps one that it gave.
 The draft's length is the sum of what's in that reply. Lists of drafts and reports read a draft with
 the same function, which is proved to ask about all of its tapes.
+
+**Proved,** of `GET /drafts/:id/cuts`, given the items, tapes and withdrawals that the database returns:
+- It has one cut for each piece that the draft plays, in order, and no other. `running_ms` and each
+  `at_ms` are the draft's own, whatever `handle_ms` is.
+- No pull has a millisecond of a withdrawn passage.
+- Every pull has all of its piece, stays on its tape, and has at most `handle_ms` more at each end.
+  That a piece is itself on its tape is checked when its clip is logged, and again on every call.
+- Neither handle could be longer without breaking one of those rules.
 
 **Proved,** of the function that works out the effect on a draft of a withdrawal, or of all of a
 retraction's, given the earlier ones:
@@ -151,6 +167,7 @@ a stretch that they've retracted. No airing's `exported_at` is later than its `a
 - The SQL, the JSON, and the lengths in a list of drafts.
 - That a route cuts the right clip or draft, with all of its items and in their order. The claims
   about routes would also hold of a reply that left some out.
+- Which values of `handle_ms` are accepted, and its default.
 - Which drafts and airings a report lists, and which withdrawals count as earlier for each. That
   includes an export that's made while a withdrawal is being saved.
 - Which times an airing is refused for, and that airings with no `exported_at` are reported as they
@@ -170,14 +187,18 @@ The tests compare the server with a plain model of two tapes and two episodes, i
 and go, speakers retract, and exported audio goes out long after. They also try each route as each
 kind of caller, and inject crashes and races. test/full_size.py runs two real servers with a
 day-long tape, and drafts of 500 clips from one tape or from 500. test/many_withdrawals.py reads
-full drafts under as many as 500,000 withdrawals, which it adds with psql. test/full_retractions.py
-retracts tapes of 20,000 lines. test/readme_example.py runs the example above.
+full drafts and their cut lists under as many as 500,000 withdrawals, which it adds with psql.
+test/full_retractions.py retracts tapes of 20,000 lines. test/readme_example.py runs the example
+above.
 
 **Size.** Reading a draft reads every withdrawal from its tapes. With 500,000 of those (500 tapes of
 1,000 each), that took 0.7 s by hand, and a page of 20 such drafts took 14 s. A request has 30 s, so
 ask for a smaller page if one fails. A report also reads each earlier draft or airing that had
 already lost the passage, however small the page. A draft whose tapes have 1,000,000 withdrawals
 could still be read, and one with 1,500,000 got 507 for its memory.
+
+The longest cut list has about 86,000 cuts, and took 0.6 s. With 1,000,000 withdrawals it took 1.1 s,
+and with 1,250,000 it got 507, as its draft did.
 
 Retracting 10,000 passages took 1.5 s, and 19,999 took 3 s. Other withdrawals wait for that. A batch
 of 1,000 lines with words took 4 s when their speaker already had 18,000 withdrawals from that tape.
