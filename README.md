@@ -101,6 +101,11 @@ A write may be retried safely under an `Idempotency-Key` header.
 Clips and drafts are stored as they were logged, and are cut each time that they're read. So there's
 no copy that a withdrawal could miss.
 
+**Where the proofs stop.** They cover calls that return, and take the rows that the database gives
+as true. They don't see what a SQL statement reads or writes, whose token a request has, or how a
+reply becomes JSON. What someone "says" below means their lines that are logged at the time, so
+speech that isn't logged yet counts as silence.
+
 **Proved,** of the functions that cut, for any clips and withdrawals that they're given:
 - No piece of a clip or a draft has a millisecond of a withdrawn passage, or lasts under a second.
 - Any unbroken second of a clip that nobody withdrew is kept, and undivided.
@@ -109,12 +114,12 @@ no copy that a withdrawal could miss.
 - Narration keeps its `about_clip_id`. It's `orphaned` if no usable piece of that clip is left,
   `intact` if none of it was withdrawn, and otherwise `clip_shortened`.
 
-**Proved,** of the routes that show clips, and of `GET /drafts/:id`: they ask the database for the
-withdrawals from every tape in the reply, and no piece that they return overlaps one that it gave.
-The draft's length is the sum of what's in that reply. Lists of drafts and reports read a draft with
-the same function, which is proved to ask about all of its tapes.
+**Proved,** of the routes that show clips, and of `GET /drafts/:id`:
+- They look up the withdrawals from every tape in the reply, and no piece overlaps one of those.
+  Lists of drafts and reports read a draft with the same function, so they also look up all its tapes.
+- The draft's length is the sum of what's in the reply.
 
-**Proved,** of `GET /drafts/:id/cuts`, given the items, tapes and withdrawals that the database returns:
+**Proved,** of a cut list, given the draft's items as they were loaded:
 - It has one cut for each piece that the draft plays, in order, and no other. `running_ms` and each
   `at_ms` are the draft's own, whatever `handle_ms` is.
 - No pull has a millisecond of a withdrawn passage.
@@ -122,42 +127,36 @@ the same function, which is proved to ask about all of its tapes.
   That a piece is itself on its tape is checked when its clip is logged, and again on every call.
 - Neither handle could be longer without breaking one of those rules.
 
-**Proved,** of the function that works out the effect on a draft of a withdrawal, or of all of a
-retraction's, given the earlier ones:
-- If the draft's length changes, there's a report, with the lengths before and after.
+**Proved,** of a draft's entry in the report of a withdrawal or a retraction, given which withdrawals
+came earlier:
+- If the draft's length changed, an entry is worked out, with the lengths before and after.
 - It names just the clips that lost something.
-- It names as orphaned just the narration that it orphaned, and for review, just the narration whose
-  clip it shortened. That's for narration about one of the draft's own clips, and saving a draft is
-  proved to refuse any other.
+- It names as orphaned just the narration that was newly orphaned, and for review, just the narration
+  whose clip was shortened. A draft is refused if its narration is about a clip that it lacks.
 
-For an airing, the clips that are named are just those with a piece that overlaps a passage, in the
-cut that it's given. A cut from earlier than the export names every clip that the export's would, so
-counting a doubtful withdrawal as missed leaves no clip out. Choosing the cut from `exported_at` is
-only tested.
+**Proved,** of a broadcast's entry in a report, given which withdrawals came before its export:
+- It names just the clips that played some of a passage.
+- Counting a doubtful withdrawal as later than the export never leaves a clip out.
 
-**Proved,** of withdrawing, given the lines and earlier withdrawals that the database returns:
+**Proved,** of withdrawing:
 - A passage is a speaker's own exactly when it begins and ends in their lines, has no millisecond
-  that someone else has to themselves, and has no gap of over 10 s between their lines.
-- Three functions add withdrawals: for a single passage, a retraction and a batch of lines. Each is
-  only given passages that are their speaker's own, by lines that the same transaction read. Nothing
-  else uses the functions of src/access.stet that add a withdrawal or erase a speaker's words.
-- A speaker's own passage is passed to the first, unless they've withdrawn it already, they've
-  reached the quota or the database fails. The quota never stops a whole line of theirs.
+  that someone else says alone, and has no gap of over 10 s between their lines.
+- Only a speaker's own passages are sent to be saved, whether by a withdrawal, a retraction or a line
+  that's logged over a retraction. Nothing else adds a withdrawal.
+- A speaker's own passage is always sent to be saved, unless they've withdrawn it already, they've
+  made 1,000 withdrawals from that tape or the database fails. That limit never stops a whole line.
 
-**Proved,** of retracting, given the lines, retractions and withdrawals that the database returns:
-- A stretch's passages are the longest in it that are the speaker's own, in tape order. None has a
-  millisecond that someone else has to themselves. Just those inside an earlier withdrawal are left
-  out.
-- What's passed on to be saved has, with the speaker's earlier withdrawals, every millisecond that
-  they say in the stretch.
-- A stretch with a line of theirs is saved, unless it's inside an earlier retraction, they've made 100
-  on that tape or the database fails.
-- For a batch of lines, the passages that are worked out are inside the retractions that it meets.
-  With the earlier withdrawals, they have every millisecond that those speakers say there. Finding
-  those retractions, and their order, is only tested.
-
-**Where the proofs stop.** They cover calls that return. They don't see what a SQL statement reads or
-writes, whose token a request has, or how a reply becomes JSON.
+**Proved,** of retracting:
+- A stretch with a line of the speaker's is always sent to be saved, unless it's inside an earlier
+  retraction of theirs, they've made 100 on that tape or the database fails.
+- Every millisecond that they say in the stretch is in a passage that's sent with it, or in an
+  earlier withdrawal of theirs.
+- The passages that are worked out are the longest in the stretch that are their own, less any that's
+  inside an earlier withdrawal. That just those are saved, with their pauses and in tape order, is
+  only tested.
+- When lines are logged over retractions, the passages that are worked out stay inside those
+  retractions, and have all that their speakers say there and haven't yet withdrawn. Finding the
+  retractions, taking the oldest first and then saving the passages are only tested.
 
 **Checked by the database,** at every commit: no withdrawal or retraction is ever changed or
 deleted, and none of a speaker's lines has words if it overlaps a passage that they've withdrawn or
@@ -166,10 +165,10 @@ a stretch that they've retracted. No airing's `exported_at` is later than its `a
 **Only tested:**
 - The SQL, the JSON, and the lengths in a list of drafts.
 - That a route cuts the right clip or draft, with all of its items and in their order. The claims
-  about routes would also hold of a reply that left some out.
+  about routes, even for a cut list, would also hold if some items were never loaded.
 - Which values of `handle_ms` are accepted, and its default.
 - Which drafts and airings a report lists, and which withdrawals count as earlier for each. That
-  includes an export that's made while a withdrawal is being saved.
+  includes the use of `exported_at`, and an export that's made while a withdrawal is being saved.
 - Which times an airing is refused for, and that airings with no `exported_at` are reported as they
   were before it was required.
 - That withdrawn words are in no table, nor in Postgres's statistics, and that words logged over a
@@ -195,7 +194,8 @@ above.
 1,000 each), that took 0.7 s by hand, and a page of 20 such drafts took 14 s. A request has 30 s, so
 ask for a smaller page if one fails. A report also reads each earlier draft or airing that had
 already lost the passage, however small the page. A draft whose tapes have 1,000,000 withdrawals
-could still be read, and one with 1,500,000 got 507 for its memory.
+could still be read, but a report of drafts that had it got 507 for its memory. With 1,500,000, so did
+the draft.
 
 The longest cut list has about 86,000 cuts, and took 0.6 s. With 1,000,000 withdrawals it took 1.1 s,
 and with 1,250,000 it got 507, as its draft did.
