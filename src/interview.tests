@@ -1,9 +1,9 @@
-// The interview that the scenes about retractions begin with.
+// The interviews that the scenes about retractions begin with.
 import json { Json }
 import server/db { Page }
 import server/scenarios { TestClient }
 import ./studio {
-  Person, Times, add_episode, add_person, arrange, log_clip, log_lines, narrate, now, play,
+  Person, Times, add_episode, add_person, add_tape, arrange, log_clip, log_line, log_lines, narrate, now, play,
   post_airing, producer, said, with_server, words_at,
 }
 
@@ -33,6 +33,16 @@ pub fn with_interview(scene: fn(Person, Person)) {
     last_week = now() - 24h * 7
     expect post_airing(draft, last_week, last_week).status() == 201
     expect running_ms() == 35_000
+    scene(ann, bo)
+  })
+}
+
+// The tape lasts a minute, and its only line is Ann's. The draft is one clip of all of it.
+pub fn with_one_line(scene: fn(Person, Person)) {
+  with_server(() => {
+    (ann, bo) = (add_person("Ann"), add_person("Bo"))
+    log_line(add_tape(), ann, 10_000, 14_000, "a1")
+    _ = arrange(add_episode(), [play(log_clip(tape, 0, 60_000))])
     scene(ann, bo)
   })
 }

@@ -1,8 +1,9 @@
+import json
 import keys
 import tasks
 import server/scenarios { checkpoint }
-import ./interview { day_ms, running_ms, tape, with_interview, withdrawn, words_of }
-import ./studio { add_tape, log_line, log_lines, producer, said, test_keys }
+import ./interview { day_ms, running_ms, tape, with_interview, with_one_line, withdrawn, words_of }
+import ./studio { Times, add_tape, log_line, log_lines, producer, said, test_keys }
 
 with scenarios
 with Keys, keys.KeyChecks = test_keys()
@@ -41,6 +42,60 @@ test "a line over an earlier withdrawal refuses its batch in the same way, retra
     // Neither line is over a withdrawal of its own speaker's.
     _ = log_lines(tape, [said(ann, 22_000, 23_000, "over Bo"), said(bo, 10_000, 11_000, "b0")])
     expect withdrawn()[5..] == ["22000-23000"] and words_of(bo) == "b0 - b2"
+  })
+}
+
+// Returns what the draft's first clip plays.
+fn pieces() -> List<Text> {
+  shown = producer().get("/drafts/1").json_at("items.0.content.pieces")
+  json.decode<List<Times>>(shown).map(piece => "{piece.start_ms}-{piece.end_ms}")
+}
+
+test "a retracted line that's corrected to a longer one is withdrawn, and its batch is saved" {
+  with_one_line((ann, bo) => {
+    _ = ann.retract(tape, 0, day_ms)
+    expect producer().delete("/lines/1").status() == 204
+    since = checkpoint()
+    reply = log_lines(tape, [
+      said(ann, 10_000, 18_000, "a longer secret"),
+      said(bo, 30_000, 34_000, "b1"),
+      said(ann, 40_000, 44_000, "another secret"),
+    ])
+
+    expect reply.status() == 201
+    expect words_of(ann) == "- -" and words_of(bo) == "b1"
+    expect since.places_reached("er secret").is_empty()
+    expect withdrawn() == ["10000-14000 of 1", "10000-18000", "40000-44000"]
+    expect pieces() == ["0-10000", "18000-40000", "44000-60000"]
+
+    report = producer().get("/retractions/1/drafts")
+    expect report.int_at("items.0.before_ms") == 60_000
+    expect report.int_at("items.0.after_ms") == 56_000
+  })
+}
+
+test "a line in a pause that a retraction took is saved, and withdraws nothing more" {
+  with_one_line((ann, _) => {
+    log_line(tape, ann, 20_000, 24_000, "a2")
+    _ = ann.retract(tape, 0, day_ms)
+    log_line(tape, ann, 15_000, 19_000, "in the pause")
+    expect words_of(ann) == "- - -" and withdrawn() == ["10000-24000 of 1"]
+    expect running_ms() == 46_000
+  })
+}
+
+test "a line over a single withdrawal is only saved if that same line meets a retraction" {
+  with_one_line((ann, _) => {
+    log_line(tape, ann, 20_000, 24_000, "a2")
+    _ = ann.withdraw(tape, 10_000, 14_000)
+    _ = ann.retract(tape, 16_000, 30_000)
+    batch = [said(ann, 12_000, 16_000, "only touches it"), said(ann, 26_000, 28_000, "inside it")]
+    expect log_lines(tape, batch).status() == 409
+    expect words_of(ann) == "- -" and withdrawn() == ["10000-14000", "20000-24000 of 1"]
+
+    log_line(tape, ann, 12_000, 18_000, "runs into it")
+    expect words_of(ann) == "- - -" and withdrawn()[2..] == ["16000-24000"]
+    expect pieces() == ["0-10000", "14000-16000", "24000-60000"]
   })
 }
 
