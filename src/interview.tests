@@ -3,8 +3,8 @@ import json { Json }
 import server/db { Page }
 import server/scenarios { TestClient }
 import ./studio {
-  Person, Times, add_episode, add_person, add_tape, arrange, log_clip, log_line, log_lines, narrate, now, play,
-  post_airing, producer, said, with_server, words_at,
+  Person, Times, add_episode, add_person, add_tape, arrange, log_clip, log_line, log_lines, narrate,
+  now, play, post_airing, producer, said, with_server, words_at,
 }
 
 // The tape, the draft and its airing each have the id 1.

@@ -211,6 +211,10 @@ fn Model.may_withdraw(self, speaker: Speaker, passage: Stretch) -> Bool {
   @speaks(speaker, passage.tape, passage.first()) and @speaks(speaker, passage.tape, passage.last())
 }
 
+fn Model.has_retracted(self, speaker: Speaker, any_of: Stretch) -> Bool {
+  @retracted.any(each => each.speaker == speaker and each.stretch.meets(any_of))
+}
+
 // The lines are all on one tape.
 fn Model.log(edit self, batch: [(Speaker, Stretch)]) {
   tape = batch[0].1.tape
@@ -224,6 +228,7 @@ fn Model.log(edit self, batch: [(Speaker, Stretch)]) {
   )
 
   for (speaker, stretch) in batch {
+    if @has_retracted(speaker, stretch) { continue }
     if @withdrawn.any(each => each.speaker == speaker and each.passage.meets(stretch)) {
       expect reply.status() == 409
       return
@@ -234,7 +239,7 @@ fn Model.log(edit self, batch: [(Speaker, Stretch)]) {
   listed = json.decode<Page<Named>>(producer().get("/tapes/{tape.id()}/lines").body)
   ids = listed.items.map(line => line.id).sorted()
   for at, (speaker, stretch) in batch {
-    is_retracted = @retracted.any(each => each.speaker == speaker and each.stretch.meets(stretch))
+    is_retracted = @has_retracted(speaker, stretch)
     id = ids[ids.size - batch.size + at]
     @lines.push(ModelLine { id, speaker, stretch, words: if is_retracted { "-" } else { words } })
   }
@@ -254,6 +259,14 @@ fn Model.delete_line(edit self, pick: Pick) {
   if @lines.is_empty() { return }
   line = @lines.remove(position(pick, @lines.size))
   expect producer().delete("/lines/{line.id}").status() == 204
+}
+
+// The producer finds that a line ran on to this tick, or began there, and logs it again.
+fn Model.lengthen_line(edit self, pick: Pick, tick: Tick) {
+  if @lines.is_empty() { return }
+  ModelLine { speaker, stretch, .. } = @lines[position(pick, @lines.size)]
+  @delete_line(pick)
+  @log([(speaker, on(stretch.tape, min(stretch.first(), tick), max(stretch.last(), tick)))])
 }
 
 fn Model.arrange(edit self, episode: Episode, cuts: [Stretch]) {
@@ -472,6 +485,19 @@ fn Model.expect_transcripts_and_drafts(self) {
   }
 }
 
+// This doesn't go by passages, so it would catch a rule for them that the model shares with the
+// server.
+fn Model.expect_nothing_retracted_is_left(self) {
+  for line in @lines {
+    for tick in line.stretch.ticks() {
+      spoken = on(line.stretch.tape, tick, tick)
+      if @has_retracted(line.speaker, spoken) {
+        expect line.words == "-" and @drafts.all(draft => draft.clips_playing([spoken]).is_empty())
+      }
+    }
+  }
+}
+
 // Nothing that has happened since a withdrawal or a retraction may have changed its report of
 // drafts.
 fn Model.expect_lists(self) {
@@ -503,6 +529,7 @@ type Action =
   | log(Speaker, Stretch)
   | log_two(Speaker, Stretch, Speaker, Stretch)
   | delete_line(Pick)
+  | lengthen_line(Pick, Tick)
   | arrange(Episode, Cut, Cut)
   | export(Pick)
   | air_export(Pick)
@@ -545,6 +572,7 @@ fn compare(actions: [Action]) {
           model.log([(speaker, stretch), (next, Stretch { ..more, tape: stretch.tape })])
         }
         :delete_line(pick) => model.delete_line(pick)
+        :lengthen_line(pick, tick) => model.lengthen_line(pick, tick)
         :withdraw_line(pick) => model.withdraw_line(pick)
         :withdraw(speaker, passage) => model.withdraw(speaker, passage)
         :retract(speaker, stretch) => model.retract(speaker, stretch)
@@ -555,6 +583,7 @@ fn compare(actions: [Action]) {
       }
 
       model.expect_transcripts_and_drafts()
+      model.expect_nothing_retracted_is_left()
     }
 
     model.expect_lists()
@@ -593,6 +622,23 @@ test "the server agrees with the model on a tape that was retracted half logged"
   compare(opening + half_logged + actions)
 }
 
+test "the server agrees with the model on a withdrawn line that's corrected near a retraction" (
+  line: Pick,
+  from: Tick,
+  to: Tick,
+  reaches: Tick,
+) {
+  set_time_limit(5m)
+  (speaker, logged) = transcript[position(line, transcript.size)]
+  compare(
+    opening + [
+      :withdraw_line(line),
+      :retract(speaker, on(logged.tape, from, to)),
+      :lengthen_line(line, reaches),
+    ]
+  )
+}
+
 test "the model agrees on late lines, and on broadcasts from just before them" {
   compare(
     opening + half_logged + [
@@ -601,7 +647,7 @@ test "the model agrees on late lines, and on broadcasts from just before them" {
       :log(:ann, on(:mill, 0, 1)),
       :air(0),
       :log_two(:ann, on(:mill, 10, 10), :bo, on(:mill, 0, 0)),
-      :log(:ann, on(:mill, 11, 11)),  // This is refused, since that pause has gone.
+      :log(:ann, on(:mill, 11, 11)),  // That pause has gone already.
       :retract(:ann, on(:mill, 0, 15)),
       :retract(:ann, on(:mill, 5, 6)),
     ]
