@@ -29,6 +29,8 @@
 14. A cut list has exactly the draft's pieces, in order, and handles change neither `at_ms` nor
     `running_ms`.
 15. Every pull has all of its piece, stays on its tape, and has at most `handle_ms` more at each end.
+16. A line of mine that overlaps a stretch that I've retracted is never refused because of what I've
+    withdrawn.
 
 ## Other rules
 - There is one production. All editors and producers see everything, and producers are trusted,
@@ -48,7 +50,8 @@
   anything that someone else says alone, it's refused whole, and has to be sent in parts or
   retracted.
 - A line that's partly withdrawn loses all of its words, but only the passage's audio is cut. The
-  producer may log the rest as a new line. A line of that speaker's that overlaps the passage gets 409.
+  producer may log the rest as a new line. A line of that speaker's that overlaps the passage gets 409
+  for its whole batch, unless that line also overlaps a stretch that they've retracted.
 - A withdrawal can't be undone. Sending a passage that's inside one of the speaker's earlier ones
   returns that one. Both replies are 200. Its idempotency key is ignored.
 - After 1,000 withdrawals from one tape, a speaker can only withdraw from it a whole line at a time.
@@ -66,7 +69,7 @@
 - A line that's logged over its speaker's retraction is stored without its words. With that batch,
   each retraction that it meets has its passages worked out again and withdrawn, oldest first. Those
   withdrawals have no `retraction_id`, and aren't in the retraction's count or reports. Deleting the
-  line doesn't undo them. A line over a passage that its speaker withdrew before the batch gets 409.
+  line doesn't undo them.
 - A retraction's reports treat its passages as one withdrawal. Each passage also has its own.
 - A clip lasts at least a second, and has no label. One that's logged over a withdrawn passage is
   accepted, and cut.

@@ -75,7 +75,8 @@ A retraction's span may include other people's lines, and run past the tape's en
 takes a whole interview. It's divided into the speaker's own passages, and each becomes a withdrawal
 with a `retraction_id`. The reply is `{id, tape_id, speaker_id, span, withdrawn_at, passage_count}`.
 A line of theirs that's logged there later is stored without its words, and withdrawn with its
-batch. That withdrawal has no `retraction_id`, and is only in its own reports.
+batch, even if it overlaps what they've already withdrawn. That withdrawal has no `retraction_id`,
+and is only in its own reports.
 
 A cut list is `{draft_id, running_ms, cuts}`, all in one reply. Each piece has a cut, in playing
 order, which is `{item, clip_id, tape_id, at_ms, span, pull}`. `item` is its clip's position in the

@@ -1,5 +1,4 @@
 // A retraction stands, so a line that's logged over it afterward is withdrawn with its batch.
-import error
 import sql { Row }
 import server/db { Tx }
 import server/http { Staff }
@@ -26,23 +25,14 @@ pub data Passage { speaker_id: Int, span: Span }
 Passage is Row
 
 // Call this once the batch's lines are stored, since passages are found from all of the tape's.
-pub fn withdraw(edit tx: Tx, producer: Producer, tape_id: Int, batch: [Turn], met: [Retraction]) {
+pub fn withdraw(edit tx: Tx, producer: Producer, tape_id: Int, met: [Retraction]) {
   earlier = tx.all<Passage>("""
     select * from {access.withdrawals(producer.staff)}
     where tape_id = {tape_id} and speaker_id = any({met.map(each => each.speaker_id)})
     """)
 
-  // The database refuses such a line in these same words, but only if it has any of its own.
-  if batch.any(line => is_withdrawn(line, earlier)) {
-    fail error.conflict("A line is in a passage that its speaker has withdrawn.")
-  }
-
   turns = access.turns_during(edit tx, tape_id, spans.whole_tape)
   save(edit tx, producer, tape_id, passages_to_add(met, turns, earlier))
-}
-
-fn is_withdrawn(line: Turn, earlier: [Passage]) -> Bool {
-  earlier.any(passage => passage.speaker_id == line.speaker_id and passage.span.overlaps(line.span))
 }
 
 spec fn is_retracted(passage: Passage, met: [Retraction]) -> Bool {

@@ -24,19 +24,18 @@ test "lines that are logged over a retraction are withdrawn, and their words nev
     expect withdrawn()[4..] == ["38500-39500", "99000-100000"]
     expect running_ms() == 16_500
     expect ann.client.get("/my/retractions").json_at("items.0") == retraction.body
-    expect log_lines(tape, [said(ann, 14_500, 15_500, "in a pause")]).status() == 409
+    expect log_lines(tape, [said(ann, 14_500, 15_500, "in a pause")]).status() == 201
   })
 }
 
-test "a line over an earlier withdrawal refuses its batch in the same way, retracted or not" {
+test "a line over an earlier withdrawal refuses its batch, though someone else has retracted there" {
   with_interview((ann, bo) => {
     _ = bo.withdraw(tape, 21_000, 29_000)
     _ = ann.retract(tape, 0, 100_000)
     fine = said(ann, 90_000, 91_000, "late")
-    with_words = log_lines(tape, [fine, said(bo, 28_999, 30_000, "again")])
-    without = log_lines(tape, [fine, said(ann, 77_999, 79_000, "again")])
-    expect with_words.status() == 409 and without.status() == 409
-    expect with_words.body == without.body
+    reply = log_lines(tape, [fine, said(bo, 28_999, 30_000, "again")])
+    expect reply.status() == 409
+    expect reply.body == `{"error":"A line is in a passage that its speaker has withdrawn."}`
     expect withdrawn().size == 5 and words_of(ann) == "- - - - - -" and words_of(bo) == "- b2"
 
     // Neither line is over a withdrawal of its own speaker's.

@@ -61,8 +61,11 @@ fn log_lines(producer: Producer, edit tx: Tx, id: Int, new: NewLines) -> Created
 
   batch = new.lines.map(line => line.turn())
   met = late_lines.retractions_met(edit tx, producer.staff, id, batch)
+
+  // The database gives the batch a 409 if a line has words over its speaker's withdrawal. A
+  // retracted line has no words, so it's never the cause.
   added = tx.insert_all(producer.lines(), new.lines.map(line => line.to_row(id, met)))
-  if not met.is_empty() { late_lines.withdraw(edit tx, producer, id, batch, met) }
+  if not met.is_empty() { late_lines.withdraw(edit tx, producer, id, met) }
   Created(Logged { lines_on_tape: logged + added })
 }
 
