@@ -2,6 +2,7 @@ import keys
 import server/scenarios { becomes_true, move_clock }
 import server/test_db
 import ./database { Migrations }
+import ./interview { with_one_line }
 import ./main
 import ./studio {
   add_episode, add_person, add_tape, arrange, log_clip, log_line, now, play, post_airing, producer,
@@ -71,6 +72,27 @@ test "each broadcast of one export is reported" {
     }
 
     expect reported().map(each => each.airing_id) == [2, 1]
+  })
+}
+
+data CutList is Json { exported_at: Moment, cuts: List<json.Tree> }
+
+fn read_cut_list() -> CutList { json.decode<CutList>(producer().get("/drafts/1/cuts").body) }
+
+test "a mix is reported if its cut list was read before the withdrawal, and not if well after" {
+  with_one_line((ann, _) => {
+    first = read_cut_list()
+    withdrawal = json.parse(ann.withdraw(1, 10_000, 14_000).body)
+    expect first.exported_at <= withdrawal.at("withdrawn_at").decode<Moment>()
+
+    move_clock(2m)
+    second = read_cut_list()
+    expect second.cuts.size == 2
+    for list in [first, second] {
+      expect post_airing(1, list.exported_at, now()).status() == 201
+    }
+
+    expect reported().map(each => each.airing_id) == [1]
   })
 }
 
