@@ -1,5 +1,6 @@
 import keys
-import server/scenarios { becomes_true, move_clock }
+import tasks
+import server/scenarios { becomes_true, move_clock, set_peer, wait }
 import server/test_db
 import ./database { Migrations }
 import ./interview { with_one_line }
@@ -93,6 +94,50 @@ test "a mix is reported if its cut list was read before the withdrawal, and not 
     }
 
     expect reported().map(each => each.airing_id) == [1]
+  })
+}
+
+type Cause = withdrawal | retraction | late_line
+
+// A request waits for the database many times, and gets 504 if that takes 30 s in all.
+type DelayMs = Int where 1 <= it <= 1000
+type Waits = Int where 0 <= it <= 15
+
+test "a mix that has a passage is reported, whenever its cut list was read" (
+  cause: Cause,
+  delay_ms: DelayMs,
+  withdrawn_after: Waits,
+  read_after: Waits,
+) {
+  set_time_limit(5m)
+  with_one_line((ann, _) => {
+    _ = ann.retract(1, 0, 30_000)
+    log_line(1, ann, 40_000, 44_000, "Nor did she.")
+    move_clock(1h)
+
+    delay = Duration.from_ms(delay_ms)
+    set_peer("sql", :slow(delay))
+    (_, list) = tasks.all(
+      () => {
+        wait(delay * withdrawn_after)
+        match cause {
+          :withdrawal => expect ann.withdraw(1, 40_000, 44_000).status() == 200
+          :retraction => expect ann.retract(1, 30_000, 60_000).status() == 200
+          :late_line => log_line(1, ann, 25_000, 29_000, "Nobody did.")
+        }
+      },
+      () => {
+        wait(delay * read_after)
+        read_cut_list()
+      },
+    )
+
+    set_peer("sql", :ok)
+    move_clock(day)
+    expect post_airing(1, list.exported_at, now()).status() == 201
+    has_passage = list.cuts != read_cut_list().cuts
+    is_reported = producer().get("/withdrawals/2/airings").int_at("items.size") == 1
+    expect is_reported or not has_passage
   })
 }
 

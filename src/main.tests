@@ -282,9 +282,12 @@ fn Model.arrange(edit self, episode: Episode, cuts: [Stretch]) {
   @drafts.push(draft)
 }
 
-// The server only hears of an export once it's broadcast.
+// The audio is mixed from a cut list, and has its date. The server only hears of it once it's
+// broadcast.
 fn Model.export(edit self, pick: Pick) {
-  @exports.push(Export { audio: @drafts[position(pick, @drafts.size)], at: now() })
+  audio = @drafts[position(pick, @drafts.size)]
+  list = json.parse(producer().get("/drafts/{audio.id}/cuts").body)
+  @exports.push(Export { audio, at: list.at("exported_at").decode<Moment>() })
 }
 
 fn Model.air_export(edit self, pick: Pick) {
