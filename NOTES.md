@@ -31,6 +31,8 @@
 15. Every pull has all of its piece, stays on its tape, and has at most `handle_ms` more at each end.
 16. A line of mine that overlaps a stretch that I've retracted is never refused because of what I've
     withdrawn.
+17. If an airing gives a cut list's `exported_at`, it's reported for every withdrawal that takes some
+    of that list's pieces.
 
 ## Other rules
 - There is one production. All editors and producers see everything, and producers are trusted,

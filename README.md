@@ -78,13 +78,18 @@ A line of theirs that's logged there later is stored without its words, and with
 batch, even if it overlaps what they've already withdrawn. That withdrawal has no `retraction_id`,
 and is only in its own reports.
 
-A cut list is `{draft_id, running_ms, cuts}`, all in one reply. Each piece has a cut, in playing
+A cut list is `{draft_id, exported_at, running_ms, cuts}`, unpaged. Each piece has a cut, in playing
 order, which is `{item, clip_id, tape_id, at_ms, span, pull}`. `item` is its clip's position in the
 draft, `at_ms` is when it begins in the episode, and `span` is the piece. `pull` is the tape to copy:
 the piece, with a handle at each end to fade over. `handle_ms` is from 0 to 10000, and 2000 if it's
 left out. A handle is only shorter where it meets its tape's start or end, or a withdrawn passage.
 Pulls may overlap, and reach outside their clips. A cut list isn't stored, and reports don't count
 handles, so ask for a new one after any withdrawal from the draft's tapes.
+
+A cut list's `exported_at` is when it was read, by the same clock as `withdrawn_at`. **Give that time
+as the `exported_at` of any airing that's mixed from the list,** or the earliest if you used several.
+A later time, such as when you exported the mix, can hide the broadcast from the report of a passage
+that was withdrawn in between. The service can't know which list you used.
 
 A broadcast is also reported for the withdrawals of the minute before its `exported_at`, which may
 not have been saved yet. An airing that was recorded before `exported_at` was required shows none.
@@ -170,6 +175,7 @@ a stretch that they've retracted. No airing's `exported_at` is later than its `a
 - Which values of `handle_ms` are accepted, and its default.
 - Which drafts and airings a report lists, and which withdrawals count as earlier for each. That
   includes the use of `exported_at`, and an export that's made while a withdrawal is being saved.
+- That an airing with a cut list's `exported_at` is reported for whatever then takes from its pieces.
 - Which times an airing is refused for, and that airings with no `exported_at` are reported as they
   were before it was required.
 - That withdrawn words are in no table, nor in Postgres's statistics, and that words logged over a

@@ -8,6 +8,7 @@ import server/http { Created, Staff }
 import server/row
 import server/verbs { Verbs }
 import ./access { Producer }
+import ./database
 import ./drafts
 import ./wire { Added, Paging }
 
@@ -38,8 +39,7 @@ fn add_airing(producer: Producer, edit tx: Tx, id: Int, new: NewAiring) -> Creat
   NewAiring { exported_at, aired_at } = new
   draft = drafts.find(edit tx, producer.staff, id)
 
-  // Withdrawals are dated by the database's clock.
-  now = row.required(tx.one<Moment>("select now()"))
+  now = database.now(edit tx)
   error.check(aired_at <= now, "An airing is recorded once it has happened.", code: "in_future")
   error.check(
     exported_at <= aired_at,

@@ -28,7 +28,7 @@ fn with_draft(scene: fn(Person)) {
 }
 
 // These aren't the server's own types, so they also hold its JSON to the names in README.md.
-data Sent is Json { draft_id: Int, running_ms: Int, cuts: List<SentCut> }
+data Sent is Json { draft_id: Int, exported_at: Moment, running_ms: Int, cuts: List<SentCut> }
 data SentCut { item: Int, clip_id: Int, tape_id: Int, at_ms: Int, span: Times, pull: Times }
 
 fn ask(draft: Int, query: Str = "", client: TestClient = producer()) -> Sent {
@@ -133,15 +133,16 @@ test "a cut list that's read during a withdrawal has all of its effect or none" 
     (withdrawal, during) =
       simulate(only: [], () => tasks.all(() => ann.withdraw(1, 22_000, 25_000), () => ask(1)))
     after = ask(1)
-    expect withdrawal.status() == 200 and after != before
-    expect during == before or during == after
+    expect withdrawal.status() == 200 and after.cuts != before.cuts
+    expect [before, after].any(list => during == Sent { ..list, exported_at: during.exported_at })
   })
 }
 
 test "a draft of narration alone has no cuts" {
   with_draft(_ => {
-    expect producer().get("/drafts/{arrange(1, [narrate(4000)])}/cuts").body
-      == `{"draft_id":2,"running_ms":4000,"cuts":[]}`
+    reply = producer().get("/drafts/{arrange(1, [narrate(4000)])}/cuts")
+    at = reply.json_at("exported_at")
+    expect reply.body == `{"draft_id":2,"exported_at":` + at + `,"running_ms":4000,"cuts":[]}`
   })
 }
 

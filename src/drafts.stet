@@ -12,6 +12,7 @@ import ./access { Producer }
 import ./clips
 import ./cut_list { Cut }
 import ./cutting { Clip }
+import ./database
 import ./effects { Effect }
 import ./episodes
 import ./handles { HandleMs }
@@ -245,7 +246,9 @@ fn show_draft(staff: Staff<Text>, edit tx: Tx, id: Int) -> Summary {
 }
 
 data Handles is http.Query { handle_ms: HandleMs = 2000 }
-data CutList is Json { draft_id: Int, running_ms: Int, cuts: List<Cut> }
+
+// A mix has the pieces that there were at `exported_at`, so that's the time for its airing to give.
+data CutList is Json { draft_id: Int, exported_at: Moment, running_ms: Int, cuts: List<Cut> }
 
 fn show_cuts(staff: Staff<Text>, edit tx: Tx, id: Int, wanted: Handles) -> CutList {
   // It has just the pieces and the length that the draft plays, whatever handles were asked for.
@@ -270,13 +273,14 @@ fn show_cuts(staff: Staff<Text>, edit tx: Tx, id: Int, wanted: Handles) -> CutLi
   }
 
   draft = find(edit tx, staff, id)
+  exported_at = database.now(edit tx)
   stored = contents(edit tx, staff, id)
   tape_ids = stored.items.filter_map(item => if item is :clip(clip) { clip.tape_id } else { none })
   used = tapes.by_id(edit tx, staff, tape_ids)
 
   order = stored.now()
   cuts = cut_list.cuts_of(order.slots, stored.withdrawals, used, wanted.handle_ms)
-  CutList { draft_id: draft.id, running_ms: order.running_ms, cuts }
+  CutList { draft_id: draft.id, exported_at, running_ms: order.running_ms, cuts }
 }
 
 // Each draft on a page has to be cut, so these pages are short.

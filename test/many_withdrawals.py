@@ -111,6 +111,7 @@ def check_spread(name, tape_count, count, every_ms):
         shown = timed(f"{name}: show {how}", lambda: call(f"/drafts/{draft}"))
         assert shown["running_ms"] == after_ms
         cut_list = timed(f"{name}: cut {how}", lambda: call(f"/drafts/{draft}/cuts?handle_ms={HANDLE_MS}"))
+        assert cut_list.pop("exported_at")
         assert cut_list == {"draft_id": draft, "running_ms": after_ms, "cuts": cuts_of(shown, holes_on)}
         lengths.append((before_ms, after_ms))
 
