@@ -32,6 +32,18 @@ def timed(name, work):
     return result
 
 
+def prompt_pages(path, limit, after=""):
+    """Yields a list's pages from this cursor on. Each has to come within 2 s."""
+    while after is not None:
+        began = time.monotonic()
+        page = call(f"{path}?limit={limit}&after={after}")
+        took = time.monotonic() - began
+        assert took <= 2, f"a page of {path}?limit={limit} took {took:.1f} s"
+        assert "status" not in page, page
+        yield page
+        after = page.get("next")
+
+
 def wait_until_up(copy):
     for _ in range(300):
         try:
