@@ -1,11 +1,9 @@
 #!/usr/bin/env python3
 """Checks that speakers who keep within their quotas can't make a draft too costly to read."""
-import os
-import subprocess
 from bisect import bisect_left
 from functools import cache
 
-from studio import DAY_MS, air, call, run, span, timed
+from studio import DAY_MS, air, call, psql, run, span, timed
 
 ITEMS = 500
 HANDLE_MS = 10_000
@@ -23,13 +21,13 @@ SPREADS = {
 
 def add_withdrawals(speaker, tapes, count, every_ms):
     """Withdraws a millisecond this often from each tape. Sending them would take most of an hour."""
-    subprocess.run(["psql", os.environ["DATABASE_URL"], "-q", "-v", "ON_ERROR_STOP=1", "-c", f"""
+    psql(f"""
         alter table withdrawal disable trigger user;
         insert into withdrawal (id, tape_id, speaker_id, start_ms, end_ms)
         select (select count(*) from withdrawal) + row_number() over (order by md5(n || ' ' || tape)),
           tape, {speaker}, n * {every_ms}, n * {every_ms} + 1
         from unnest(array{tapes}) tape, generate_series(1, {count}) n;
-        alter table withdrawal enable trigger user"""], check=True)
+        alter table withdrawal enable trigger user""")
 
 
 def arrangements(tapes):

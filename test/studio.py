@@ -24,6 +24,10 @@ def call(path, body=None, token=ADMIN, copy=0):
         return {"status": refusal.code, **json.loads(refusal.read())}
 
 
+def psql(statements):
+    subprocess.run(["psql", os.environ["DATABASE_URL"], "-q", "-v", "ON_ERROR_STOP=1", "-c", statements], check=True)
+
+
 def timed(name, work):
     began = time.monotonic()
     result = work()
