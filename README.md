@@ -194,8 +194,9 @@ and go, speakers retract, and exported audio goes out long after. They also try 
 kind of caller, and inject crashes and races. test/full_size.py runs two real servers with a
 day-long tape, and drafts of 500 clips from one tape or from 500. test/many_withdrawals.py reads
 full drafts and their cut lists under as many as 500,000 withdrawals, which it adds with psql.
-test/full_retractions.py retracts tapes of 20,000 lines. test/readme_example.py runs the example
-above.
+test/full_retractions.py retracts tapes of 20,000 lines. test/report_pages.py times each page of the
+reports in an archive of 4,000 drafts, which it adds with psql. slow/large_archive.py builds such an
+archive through the API, and is run by hand. test/readme_example.py runs the example above.
 
 **Size.** Reading a draft reads every withdrawal from its tapes. With 500,000 of those (500 tapes of
 1,000 each), that took 0.7 s by hand, and a page of 20 such drafts took 14 s. A request has 30 s, so
@@ -203,6 +204,9 @@ ask for a smaller page if one fails. A report also reads each earlier draft or a
 already lost the passage, however small the page. A draft whose tapes have 1,000,000 withdrawals
 could still be read, but a report of drafts that had it got 507 for its memory. With 1,500,000, so did
 the draft.
+
+Each page of a report looks up every use of the affected clips, and none of the rest of the archive.
+With 500 drafts of 500 such clips, any page took about 0.1 s.
 
 The longest cut list has about 86,000 cuts, and took 0.6 s. With 1,000,000 withdrawals it took 1.1 s,
 and with 1,250,000 it got 507, as its draft did.

@@ -77,18 +77,22 @@ fn taken_by_retraction(edit tx: Tx, staff: Staff<Text>, id: Int) -> Together? {
 
 // Returns the drafts that were logged with some of a passage. An earlier withdrawal may already
 // have cut it out of them.
+//
+// Don't use a join or `in` here. Postgres takes every tape to be as little used as the average, and
+// would search all of its uses again for each draft in the archive. An array is worked out once.
 fn drafts_logged_with(staff: Staff<Text>, taken: Together) -> sql.Rows<access.Drafts> {
   // A clip overlaps a passage if more of them start before it ends than are over when it starts.
   // width_bucket counts those by binary search.
   starts = taken.map(each => Int(each.span.start_ms))
   ends = taken.map(each => Int(each.span.end_ms))
   access.drafts(staff).where("""
-    id in (
-      select draft_item.draft_id
-      from {access.draft_items(staff)} join {access.clips(staff)} on clip.id = draft_item.clip_id
-      where clip.tape_id = {taken[0].tape_id}
-        and width_bucket(clip.end_ms - 1, {starts}::bigint[])
-          > width_bucket(clip.start_ms, {ends}::bigint[]))
+    id = any(array(
+      select distinct draft_item.draft_id from {access.draft_items(staff)}
+      where draft_item.clip_id = any(array(
+        select clip.id from {access.clips(staff)}
+        where clip.tape_id = {taken[0].tape_id}
+          and width_bucket(clip.end_ms - 1, {starts}::bigint[])
+            > width_bucket(clip.start_ms, {ends}::bigint[])))))
     """)
 }
 
