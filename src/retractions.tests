@@ -1,10 +1,10 @@
 import keys
 import tasks
 import server/db { Db }
-import server/scenarios { Reply }
+import server/scenarios { Reply, anonymous }
 import server/test_db
-import ./interview { day_ms, running_ms, tape, with_interview, withdrawn, words_of }
-import ./studio { Person, add_person, add_tape, log_line, producer, test_keys }
+import ./interview { day_ms, running_ms, tape, with_interview, with_one_line, withdrawn, words_of }
+import ./studio { Person, add_person, add_tape, log_line, producer, span_on, test_keys }
 
 with scenarios
 with Keys, keys.KeyChecks = test_keys()
@@ -145,6 +145,27 @@ test "a stretch with no line of the caller's is refused, and so is its preview" 
     expect_same_refusal(ann.client.post("/my/retractions/preview", `{"tape_id":1}`), no_span)
     expect retraction_count() == 0 and withdrawn().is_empty()
     expect words_of(ann) == "a1 a2 a3 a4 a5 a6"
+  })
+}
+
+test "a withdrawal or a retraction that's mistaken for a preview is refused" {
+  with_one_line((ann, _) => {
+    her_line = span_on(tape, 10_000, 14_000)
+    for target in [
+      "/my/withdrawals?preview=true",
+      "/my/retractions?preview=true",
+      "/my/retractions/preview?limit=1",
+    ] {
+      expect ann.client.post(target, her_line).status() == 400
+      expect anonymous().post(target, her_line).status() == 401
+    }
+
+    expect words_of(ann) == "a1" and withdrawn().is_empty() and retraction_count() == 0
+    expect ann.client.post("/my/retractions", her_line).status() == 200
+    expect ann.client.post("/my/retractions?dry_run=1", her_line).status() == 400
+
+    // A question mark alone isn't a parameter.
+    expect ann.client.post("/my/retractions?", her_line).status() == 200
   })
 }
 

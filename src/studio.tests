@@ -67,7 +67,7 @@ pub fn words_at(client: TestClient, path: Str) -> List<Text> {
   words
 }
 
-fn span_on(tape: Int, start_ms: Int, end_ms: Int) -> Text {
+pub fn span_on(tape: Int, start_ms: Int, end_ms: Int) -> Text {
   json.object().put("tape_id", tape).put("span", Times { start_ms, end_ms }).finish()
 }
 
