@@ -6,7 +6,8 @@ import server/test_db
 import ./database { Migrations }
 import ./main
 import ./studio {
-  add_person, add_tape, log_line, log_lines, producer, said, test_keys, with_server, words_at,
+  add_person, add_tape, log_line, log_lines, producer, said, span_on, test_keys, with_server,
+  words_at,
 }
 
 with scenarios
@@ -276,6 +277,40 @@ test "a retraction stores a row for itself and each passage, and a preview or a 
 
       expect rows_in_all_tables() == rows
     }
+  })
+}
+
+type ShortText = Text where it.size <= 40
+data Parameter { name: ShortText, value: ShortText? } where not name.is_empty() or value is not none
+type Parameters = List<Parameter> where 1 <= it.size <= 3
+
+fn Parameter.encoded(self) -> Text {
+  name = @name.percent_encode()
+  if @value is some(value) { "{name}={value.percent_encode()}" } else { name }
+}
+
+test "a speaker's request with any query parameter is refused, and changes nothing" (
+  parameters: Parameters,
+) {
+  set_time_limit(5m)
+  with_server(() => {
+    (ann, bo, tape) = (add_person("Ann"), add_person("Bo"), add_tape())
+    _ = log_lines(tape, [
+      said(ann, 0, 1000, "gone already"),
+      said(ann, 1000, 2000, "hers"),
+      said(bo, 2000, 3000, "not hers"),
+    ])
+    _ = ann.retract(tape, 0, 1000)
+    rows = rows_in_all_tables()
+
+    query = parameters.map(parameter => parameter.encoded()).join("&")
+    for path in ["/my/withdrawals", "/my/retractions", "/my/retractions/preview"] {
+      for ms in [0, 1000, 2000] {
+        expect ann.client.post("{path}?{query}", span_on(tape, ms, ms + 1000)).status() == 400
+      }
+    }
+
+    expect rows_in_all_tables() == rows and stored_words() == ["hers", "not hers"]
   })
 }
 
