@@ -33,6 +33,7 @@
     withdrawn.
 17. If an airing gives a cut list's `exported_at`, it's reported for every withdrawal that takes some
     of that list's pieces.
+18. A withdrawal or retraction that's sent with a query parameter changes nothing.
 
 ## Other rules
 - There is one production. All editors and producers see everything, and producers are trusted,
@@ -66,6 +67,8 @@
   tape returns the oldest such. Otherwise, one with no line of theirs gets 403 `not_your_words`.
   Otherwise, after 100 on that tape, it gets 409 `too_many_retractions`. Idempotency keys are
   ignored.
+- A withdrawal, a retraction or a preview gets its 400 for a query parameter after signing in, and
+  before a repeat is recognized or ownership is checked. A `?` alone isn't a parameter.
 - A preview is refused as the retraction would be, and stores nothing. It lists only what would
   newly go, so it leaves out a line that has lost its words already.
 - A line that's logged over its speaker's retraction is stored without its words. With that batch,

@@ -78,6 +78,9 @@ A line of theirs that's logged there later is stored without its words, and with
 batch, even if it overlaps what they've already withdrawn. That withdrawal has no `retraction_id`,
 and is only in its own reports.
 
+Withdrawing and retracting can't be undone, so those two routes and the preview refuse any query
+parameter, such as `?preview=true`, with 400. Other routes ignore a parameter that they don't know.
+
 A cut list is `{draft_id, exported_at, running_ms, cuts}`, unpaged. Each piece has a cut, in playing
 order, which is `{item, clip_id, tape_id, at_ms, span, pull}`. `item` is its clip's position in the
 draft, `at_ms` is when it begins in the episode, and `span` is the piece. `pull` is the tape to copy:
@@ -108,9 +111,9 @@ Clips and drafts are stored as they were logged, and are cut each time that they
 no copy that a withdrawal could miss.
 
 **Where the proofs stop.** They cover calls that return, and take the rows that the database gives
-as true. They don't see what a SQL statement reads or writes, whose token a request has, or how a
-reply becomes JSON. What someone "says" below means their lines that are logged at the time, so
-speech that isn't logged yet counts as silence.
+as true. They don't see what a SQL statement reads or writes, whose token a request has, a request
+that's refused for its query or its body, or how a reply becomes JSON. What someone "says" below means
+their lines that are logged at the time, so speech that isn't logged yet counts as silence.
 
 **Proved,** of the functions that cut, for any clips and withdrawals that they're given:
 - No piece of a clip or a draft has a millisecond of a withdrawn passage, or lasts under a second.
@@ -183,7 +186,8 @@ a stretch that they've retracted. No airing's `exported_at` is later than its `a
 - That a retraction, or a batch and its withdrawals, is saved whole or not at all, even in a race.
 - What a preview lists, which retraction a repeat returns, and when a retraction or a late line is
   refused.
-- That a speaker's requests store nothing but their withdrawals and retractions.
+- That a speaker's requests store nothing but their withdrawals and retractions, and that one of
+  those with a query parameter is refused.
 - Who may use each route, and read each line.
 - That a speaker's replies and refusals are the same, byte for byte, whatever words someone else
   said. How long a reply takes isn't compared. The compiler does check that only two functions of

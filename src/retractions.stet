@@ -11,7 +11,7 @@ import ./access
 import ./ownership { Talk, Turn }
 import ./span_index { SpanIndex }
 import ./spans { Span }
-import ./wire { Paging }
+import ./wire { NoQuery, Paging }
 import ./withdrawals
 
 pub fn add_routes(edit router: http.Router<Text>) {
@@ -119,7 +119,7 @@ spec fn takes_all_of(
   }
 }
 
-fn retract(speaker: SignedIn<Text>, edit tx: Tx, stretch: Stretch) -> Retraction {
+fn retract(speaker: SignedIn<Text>, edit tx: Tx, _query: NoQuery, stretch: Stretch) -> Retraction {
   // What's saved is what was asked for, and leaves nothing that the speaker says in it.
   claim before save(_, by, tape_id, span, passages) {
     identical(by, speaker)
@@ -158,7 +158,7 @@ fn retract(speaker: SignedIn<Text>, edit tx: Tx, stretch: Stretch) -> Retraction
 
 data Preview is Json { passages: List<Span>, line_ids: List<Int> }
 
-fn preview(speaker: SignedIn<Text>, edit tx: Tx, stretch: Stretch) -> Preview {
+fn preview(speaker: SignedIn<Text>, edit tx: Tx, _query: NoQuery, stretch: Stretch) -> Preview {
   :withdraw(passages) = plan(edit tx, speaker, stretch)
     else return Preview { passages: [], line_ids: [] }
   line_ids = tx.all<Int>("""

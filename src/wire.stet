@@ -1,12 +1,31 @@
 // The inputs and replies that several modules' routes share.
+import error
 import json { Json }
 import sql { Row }
+import url
 import server/http
 import server/owned
 import ./spans
 
 // Reads a list's `after` and `limit` from the query string.
 pub type Paging = owned.Wanted<100>
+
+// A handler that takes this refuses any query parameter, where others ignore those that they don't
+// know. It's for what can't be undone, since the caller may think that `?preview=true` is harmless.
+pub type NoQuery {}
+
+pub NoQuery is http.Input {
+  source = :query
+
+  fn read(request: http.Request, _name: Str) -> NoQuery {
+    (_, query) = request.target().cut('?')
+    error.check(
+      url.parse_query(query else "").is_empty(),
+      "This route takes no query parameters, so nothing was done.",
+    )
+    NoQuery {}
+  }
+}
 
 // For the routes that cut clips, which are all for staff. A report on a draft whose tapes have
 // 500,000 withdrawals computes for a little over the usual 250 ms.

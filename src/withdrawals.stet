@@ -10,7 +10,7 @@ import server/verbs { Verbs }
 import ./access
 import ./ownership { Turn }
 import ./spans { Span }
-import ./wire { Paging }
+import ./wire { NoQuery, Paging }
 
 pub fn add_routes(edit router: http.Router<Text>) {
   // A retry finds the first withdrawal without a key, and stored keys would get around the quota.
@@ -41,7 +41,7 @@ data Passage is Json { tape_id: Int, span: Span }
 // be withdrawn, so it never leaves them with words that they can't take back.
 const max_free_form_withdrawals = 1000
 
-fn withdraw(speaker: SignedIn<Text>, edit tx: Tx, passage: Passage) -> Withdrawal {
+fn withdraw(speaker: SignedIn<Text>, edit tx: Tx, _query: NoQuery, passage: Passage) -> Withdrawal {
   // What's saved is what was asked for.
   claim before save(_, by, tape_id, span) {
     identical(by, speaker) and tape_id == passage.tape_id and span == passage.span
