@@ -4,7 +4,9 @@ import server/db { Db }
 import server/scenarios { Reply, anonymous }
 import server/test_db
 import ./interview { day_ms, running_ms, tape, with_interview, with_one_line, withdrawn, words_of }
-import ./studio { Person, add_person, add_tape, log_line, producer, span_on, test_keys }
+import ./studio {
+  Person, add_person, add_tape, log_line, nothing_logged, producer, span_on, test_keys,
+}
 
 with scenarios
 with Keys, keys.KeyChecks = test_keys()
@@ -145,6 +147,21 @@ test "a stretch with no line of the caller's is refused, and so is its preview" 
     expect_same_refusal(ann.client.post("/my/retractions/preview", `{"tape_id":1}`), no_span)
     expect retraction_count() == 0 and withdrawn().is_empty()
     expect words_of(ann) == "a1 a2 a3 a4 a5 a6"
+  })
+}
+
+test "a speaker whose words aren't logged yet is told to ask again, and then can" {
+  with_one_line((_, bo) => {
+    reply = bo.retract(tape, 0, day_ms)
+    expect reply.status() == 403 and reply.text_at("code") == "not_your_words"
+    expect reply.text_at("error") == nothing_logged
+    expect_same_refusal(bo.preview(tape, 0, day_ms), reply)
+    expect_same_refusal(bo.retract(99, 0, day_ms), reply)
+    expect retraction_count() == 0 and withdrawn().is_empty()
+
+    log_line(tape, bo, 30_000, 34_000, "b1")
+    again = bo.retract(tape, 0, day_ms)
+    expect again.status() == 200 and again.int_at("passage_count") == 1
   })
 }
 

@@ -83,6 +83,10 @@ pub fn Person.preview(self, tape: Int, start_ms: Int, end_ms: Int) -> Reply {
   @client.post("/my/retractions/preview", span_on(tape, start_ms, end_ms))
 }
 
+pub const nothing_logged: Text =
+  "No line of yours is logged in that stretch, so nothing was retracted. "
+    + "If you spoke there, ask again once it has been logged."
+
 pub fn log_clip(tape: Int, start_ms: Int, end_ms: Int) -> Int {
   body = json.object().put("span", Times { start_ms, end_ms }).finish()
   producer().post("/tapes/{tape}/clips", body).int_at("id")
