@@ -5,8 +5,8 @@ import json { Json }
 import server/db { Page }
 import server/scenarios { kill, move_clock, start }
 import ./studio {
-  Person, Times, add_episode, add_person, add_tape, arrange, log_clip, log_lines, narrate, now,
-  play, post_airing, said, producer, test_keys, with_server, words_at,
+  Person, Times, add_episode, add_person, add_tape, arrange, log_clip, log_lines, narrate,
+  nothing_logged, now, play, post_airing, said, producer, test_keys, with_server, words_at,
 }
 
 with scenarios
@@ -395,6 +395,7 @@ fn Model.retract(edit self, speaker: Speaker, stretch: Stretch) {
   lines = @lines.filter(line => line.speaker == speaker and line.stretch.meets(stretch))
   if lines.is_empty() {
     expect reply.status() == 403 and previewed.status() == 403
+    expect reply.text_at("error") == nothing_logged and previewed.body == reply.body
     return
   }
 
