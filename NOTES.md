@@ -64,9 +64,10 @@
   earlier withdrawal of theirs. They're withdrawn in tape order, at one time, and all or none. There
   may be none, and then its reports are empty.
 - A retraction can't be undone. A stretch that's inside one of the speaker's earlier ones on that
-  tape returns the oldest such. Otherwise, one with no line of theirs gets 403 `not_your_words`.
-  Otherwise, after 100 on that tape, it gets 409 `too_many_retractions`. Idempotency keys are
-  ignored.
+  tape returns the oldest such. Otherwise, one with no line of theirs gets 403 `not_your_words`, even
+  if there's no such tape. It isn't kept, and its message says to ask again once they've been
+  logged. Otherwise, after 100 on that tape, it gets 409 `too_many_retractions`. Idempotency keys
+  are ignored.
 - A withdrawal, a retraction or a preview gets its 400 for a query parameter after signing in, and
   before a repeat is recognized or ownership is checked. A `?` alone isn't a parameter.
 - A preview is refused as the retraction would be, and stores nothing. It lists only what would

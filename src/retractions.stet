@@ -77,7 +77,10 @@ fn plan(edit tx: Tx, speaker: SignedIn<Text>, stretch: Stretch) -> Plan {
 
   turns = access.turns_during(edit tx, tape_id, span)
   if not turns.any(turn => turn.speaker_id == speaker_id) {
-    fail error.forbidden("None of your words are in that stretch.", code: "not_your_words")
+    fail error.forbidden(
+      "No line of yours is logged in that stretch, so nothing was retracted. If you spoke there, ask again once it has been logged.",
+      code: "not_your_words",
+    )
   }
 
   if earlier.size >= max_retractions_from_tape {
