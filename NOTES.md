@@ -1,14 +1,5 @@
 # Notes
 
-## Open questions
-- May a handle include withdrawn audio? The cut list's ticket shortens one "only where there's no
-  more tape to use", and names just a tape's ends. A withdrawn passage is taken to be no tape to
-  use, so a handle stops at it. Otherwise the producer would be told to copy it into the mix.
-- Can a handle be heard in a broadcast, under a fade? Handles are taken not to be part of the
-  episode. No cut list is stored, and reports go by a draft's pieces, so a passage that's withdrawn
-  later, and was only in a handle, reports no draft or airing. If handles do go out, rule 10 needs
-  an airing to say how long they were.
-
 ## Rules that must always hold
 1. No draft contains even a millisecond of a withdrawn passage, and nor does any pull in its cut list.
 2. Words that I've withdrawn are erased, and stay erased.
@@ -31,8 +22,8 @@
 15. Every pull has all of its piece, stays on its tape, and has at most `handle_ms` more at each end.
 16. A line of mine that overlaps a stretch that I've retracted is never refused because of what I've
     withdrawn.
-17. If an airing gives a cut list's `exported_at`, it's reported for every withdrawal that takes some
-    of that list's pieces.
+17. If an airing gives a cut list's `exported_at`, it's reported for every withdrawal that takes
+    some of that list's pieces.
 18. A withdrawal or retraction that's sent with a query parameter changes nothing.
 
 ## Other rules
@@ -55,6 +46,8 @@
 - A line that's partly withdrawn loses all of its words, but only the passage's audio is cut. The
   producer may log the rest as a new line. A line of that speaker's that overlaps the passage gets 409
   for its whole batch, unless that line also overlaps a stretch that they've retracted.
+- A withdrawal stays where it is on the tape. An erased line can be deleted with no warning, and if
+  it's logged again outside what its speaker has withdrawn or retracted, it has its words and plays.
 - A withdrawal can't be undone. Sending a passage that's inside one of the speaker's earlier ones
   returns that one. Both replies are 200. Its idempotency key is ignored.
 - After 1,000 withdrawals from one tape, a speaker can only withdraw from it a whole line at a time.
@@ -75,7 +68,7 @@
 - A line that's logged over its speaker's retraction is stored without its words. With that batch,
   each retraction that it meets has its passages worked out again and withdrawn, oldest first. Those
   withdrawals have no `retraction_id`, and aren't in the retraction's count or reports. Deleting the
-  line doesn't undo them.
+  line doesn't undo them. They take pauses too, and speech that's logged in one afterward stays cut.
 - A retraction's reports treat its passages as one withdrawal. Each passage also has its own.
 - A clip lasts at least a second, and has no label. One that's logged over a withdrawn passage is
   accepted, and cut.
@@ -86,6 +79,9 @@
 - A handle stops at the nearest withdrawn passage on its tape, whoever withdrew it, even if that's
   outside the clip. It may use a fragment that's too short to be a piece. Like a clip, it may use
   the parts of a retracted stretch that weren't withdrawn.
+- Neither a draft nor a cut list marks audio that still plays from a retracted stretch, or from a
+  line that has lost its words.
+- Reports don't count handles, so a passage that was only in a handle reports no draft or airing.
 - A report of drafts has those that existed at the withdrawal, with their lengths just before and
   after it. A report of airings also has those that went out or were recorded later, but were
   exported before it.
@@ -98,7 +94,8 @@
   saved yet, so even a clean export is reported for them.
 - An airing that was recorded before `exported_at` was required shows none. It's reported for the
   withdrawals that it was taken to have missed then, by its `aired_at`.
-- A batch of lines is saved whole or not at all. Repeating one under its idempotency key gets 409.
+- A batch of lines is saved whole or not at all. If its producer has used its idempotency key for
+  another, it gets 409 `already_done` and isn't saved, even if its lines or its tape differ.
 - A tape lasts up to a day and has up to 20,000 lines, sent 1,000 at a time. A draft has up to 500
   items, and lasts up to a day before it's cut. A batch of lines or a draft is up to 2 MB. A line or a
   script has up to 5,000 characters, and a name or a title 200.

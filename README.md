@@ -76,7 +76,8 @@ takes a whole interview. It's divided into the speaker's own passages, and each 
 with a `retraction_id`. The reply is `{id, tape_id, speaker_id, span, withdrawn_at, passage_count}`.
 A line of theirs that's logged there later is stored without its words, and withdrawn with its
 batch, even if it overlaps what they've already withdrawn. That withdrawal has no `retraction_id`,
-and is only in its own reports.
+and is only in its own reports. It takes their pauses of up to 10 s for good, so log everyone who
+speaks there in the same batch.
 
 Withdrawing and retracting can't be undone, so those two routes and the preview refuse any query
 parameter, such as `?preview=true`, with 400. Other routes ignore a parameter that they don't know.
@@ -103,7 +104,8 @@ was handed out for account 1.
 
 Narration is named by its position in the draft's `items`, from 0. A list has `items`, and `next` if
 there are more, and takes `?limit=` and `?after=NEXT`. A failure has an `error`, and often a `code`.
-A write may be retried safely under an `Idempotency-Key` header.
+A write may be retried safely under an `Idempotency-Key` header. Give each batch of lines a key of
+its own, since a different batch under a used key also gets `already_done`, and isn't saved.
 
 ## How sure it is
 
@@ -112,8 +114,8 @@ no copy that a withdrawal could miss.
 
 **Where the proofs stop.** They cover calls that return, and take the rows that the database gives
 as true. They don't see what a SQL statement reads or writes, whose token a request has, a request
-that's refused for its query or its body, or how a reply becomes JSON. What someone "says" below means
-their lines that are logged at the time, so speech that isn't logged yet counts as silence.
+that's refused for its query or its body, or how a reply becomes JSON. What someone "says" below
+means their lines that are logged at the time, so speech that isn't logged yet counts as silence.
 
 **Proved,** of the functions that cut, for any clips and withdrawals that they're given:
 - No piece of a clip or a draft has a millisecond of a withdrawn passage, or lasts under a second.
@@ -186,8 +188,8 @@ a stretch that they've retracted. No airing's `exported_at` is later than its `a
 - That a retraction, or a batch and its withdrawals, is saved whole or not at all, even in a race.
 - What a preview lists, which retraction a repeat returns, and when a retraction or a late line is
   refused.
-- That a speaker's requests store nothing but their withdrawals and retractions, and that one of
-  those with a query parameter is refused.
+- That a speaker's requests store nothing but their withdrawals and retractions.
+- That a withdrawal or a retraction with a query parameter is refused, and changes nothing.
 - Who may use each route, and read each line.
 - That a speaker's replies and refusals are the same, byte for byte, whatever words someone else
   said. How long a reply takes isn't compared. The compiler does check that only two functions of

@@ -19,42 +19,21 @@ All of it ran against two copies of the built server on one Postgres.
 - Tapes of 20,000 lines: all at one time, all of 5,000 characters, and nearly all logged after a
   retraction. Retracting 20 full tapes, with fresh and stale statistics. None took over 2 s alone.
 
-### For the owner to decide
-Each of these was seen, and follows from a rule or a limit in NOTES.md or README.md, but could hurt
-someone. The worst are first.
+### What the owner decided
+Each of these followed from a rule or a limit, but could hurt someone. The first has been fixed. The
+rest stay as they are: 2 to 6 are rules in NOTES.md, and 7 is a limit under "Size" in README.md.
 
-1. **A mix from an old cut list can go unreported.** The producer gets a cut list with the pull
-   18000–32000. Ann then withdraws 22000–25000. Over a minute later the producer records an airing,
-   with that moment as `exported_at`, as she would if she'd just exported the mix from her audio
-   editor. Ann's withdrawal reports no airing. Should `exported_at` be when the cut list was read,
-   and should the list give that time? Today it has none.
-2. **A passage that was only in a handle is never reported.** A clip of 20000–30000 has that same
-   pull, and has aired. Bo then withdraws 30500–31500. Both reports are empty, so nobody is told
-   that the mix has his words, or that the cut list has changed. This is NOTES.md's second question.
-3. **A retraction's reports leave out lines that are logged later.** Ann retracted a whole tape when
-   one of her 10,000 lines was logged. Once the rest were, the draft had lost 40,000,000 ms, but her
-   retraction's report still said 4,000. The rest is spread over 9,999 withdrawals that don't name
-   it. Likewise, its report of airings stays empty when only a late line's passage was broadcast.
-   The ticket asked for this. Should the editor have one report of all that a retraction has taken?
-4. **Logging one speaker at a time can cost another their audio for good.** Ann has a line at 0–4000,
-   and retracts the tape. The producer logs Ann at 12000–16000, and in the next batch Bo at
-   5000–11000. Both get 201, but his speech was taken for her pause, and a clip of it has no pieces.
-   Should a late line take the pauses around it?
-5. **Correcting a line's time brings back what was withdrawn.** Ann's line is wrongly logged at
-   10000–14000, and she withdraws it. The producer deletes it, and logs it at 20000–24000. That gets
-   201, the words are stored, and a clip plays all of it. Should deleting an erased line warn her?
-6. **Audio can still be played when its speaker would think that it's gone.** After Ann retracts a
-   whole tape, a cut list still pulls its unlogged parts, with no warning. If she withdraws 1 ms of
-   a 10 s line, its words are all erased, but the other 9,999 ms still play. Should a draft or a cut
-   list mark such pieces?
-7. **A report can fail before its draft does.** With 1,000,000 withdrawals from a draft's 500 tapes,
-   nearly all added with psql, the draft and its cut list took 0.5 s, but a report of drafts got 507,
-   even with `limit=1`. With 1,500,000, so did the draft. That's two or three speakers using all of
-   their quota on every tape, so it would take abuse, but it can't be undone. Is that acceptable?
+1. A mix from an old cut list could go unreported.
+2. A passage that was only in a handle is never reported.
+3. A retraction's reports leave out lines that are logged later.
+4. Logging one speaker at a time over a retraction can cost another their audio for good.
+5. Correcting a line's time brings back what was withdrawn.
+6. Audio can still be played when its speaker would think that it's gone.
+7. With 1,000,000 withdrawals from a draft's tapes, a report fails before the draft does.
 
 ## 2027-01-07, second review, at c6e513e
 
-**One bug found.**
+**One bug found,** which has since been fixed.
 
 ### Bug: in a large archive, the last page of a retraction's report of drafts times out
 **Input.** On an empty database (Postgres 15), through the API alone:
@@ -96,22 +75,11 @@ wasn't seen in a single withdrawal's report, or in a report of airings.
 - Repeated and misspelled JSON fields, odd numbers, paths and methods, leap seconds, and one
   idempotency key on different tapes, from different producers and after a refusal.
 
-### For the owner to decide
-Each was seen. They're numbered on from the first review's, and the worst are first.
+### What the owner decided
+They're numbered on from the first review's. 10 stays as a rule in NOTES.md, and the rest have been
+fixed.
 
-8. **A speaker can't retract an interview until a line of theirs is logged.** Ann retracts a tape
-   that has no lines yet, and gets 403, "None of your words are in that stretch." Nothing is kept.
-   Her line is then logged with its words, and a clip plays it. The ticket asked for that refusal,
-   but she could take it to mean that there's nothing to take back. Should the request stand?
-9. **A refused correction leaves retracted speech playing.** Ann's line is logged at 10000–14000, and
-   she retracts the tape. The producer finds that it ran to 18000, deletes it and logs it again. That
-   gets 409, "A line is in a passage that its speaker has withdrawn", yet 14000–18000 still plays. So
-   do Ann's other lines in that batch, and the reply doesn't say which line was at fault. Should a
-   line inside a retraction always be accepted, and withdrawn?
-10. **A batch that was never saved can get `already_done`.** That's the code of the 409 when a
-    producer reuses an idempotency key for different lines, even on another tape. It's the same reply
-    as for a true repeat, where the route for clips says `key_reused`. An importer that takes it for
-    success loses those lines, so their speaker can't withdraw them. Should README.md warn of that?
-11. **A mistaken preview retracts for good.** Unknown query parameters are ignored, so
-    `POST /my/retractions?preview=true` gets 200 and retracts. An unknown field in the body gets 400.
-    Should the routes that can't be undone refuse unknown parameters too?
+8. A speaker who retracted an unlogged interview was told that none of their words were in it.
+9. A refused correction left retracted speech playing.
+10. A different batch of lines under a used idempotency key gets `already_done`, and isn't saved.
+11. A mistaken preview retracted for good.
