@@ -112,10 +112,22 @@ def logged_late():
     assert newest["span"] == lines[999]["span"] and "retraction_id" not in newest
 
 
+def logged_again():
+    """A full batch runs on past lines that a retraction has already withdrawn."""
+    ann, bo = add_speaker(), add_speaker()
+    tape = add_tape([{**line(bo, 0), "span": span(0, DAY_MS)}] + [line(ann, n) for n in range(LINES - 1001)])
+    assert retract(ann, tape)["passage_count"] == LINES - 1001
+
+    longer = [{**line(ann, n), "span": span(n * LINE_MS, 4100)} for n in range(1000)]
+    assert timed("log them again", lambda: call(f"/tapes/{tape}/lines", {"lines": longer})) == {"lines_on_tape": LINES}
+    assert [each["span"] for each in call("/withdrawals")["items"]] == [each["span"] for each in reversed(longer[900:])]
+
+
 def scene():
     taking_turns()
     talked_over()
     logged_late()
+    logged_again()
 
 
 run(scene, copies=2)
