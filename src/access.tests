@@ -3,6 +3,7 @@ import server/access_test { Customer }
 import server/request_search
 import server/scenarios { anonymous }
 import server/two_worlds
+import ./interview { day_ms, pieces, with_one_line, words_of }
 import ./studio {
   log_lines, said, add_episode, add_person, add_tape, arrange, log_clip, log_line, narrate, play,
   now, post_airing, producer, test_keys, with_server,
@@ -53,6 +54,17 @@ test "each route keeps speakers apart, and editors only read" {
 test "no request panics or breaks a rule of the database" (seed: request_search.Seed) {
   set_time_limit(5m)
   request_search.run(with_server, seed, set_up_speaker)
+}
+
+test "an editor who speaks takes back her own words, and nobody else's" {
+  with_one_line((_, _) => {
+    eve = add_person("Eve", "editor")
+    log_line(1, eve, 30_000, 34_000, "e1")
+    expect words_of(eve) == "e1"
+    expect eve.withdraw(1, 10_000, 14_000).status() == 403
+    expect eve.retract(1, 0, day_ms).int_at("passage_count") == 1
+    expect pieces() == ["0-30000", "34000-60000"]
+  })
 }
 
 // Ann's words differ between the two worlds, in their length too. Bo talks before, over and after

@@ -1,6 +1,6 @@
 import keys
 import server/scenarios { anonymous }
-import ./studio { add_person, producer, test_keys, with_server }
+import ./studio { add_person, producer, test_keys, with_new_token, with_server }
 
 with scenarios
 with Keys, keys.KeyChecks = test_keys()
@@ -34,5 +34,14 @@ test "a new token ends the last one" {
     expect producer().post("/accounts/{eve.id}/token", "").status() == 201
     expect eve.client.get("/accounts").status() == 401
     expect producer().post("/accounts/99/token", "").status() == 404
+  })
+}
+
+test "a new token for account 1 ends the last one, but not ADMIN_TOKEN" {
+  with_server(() => {
+    (first, second) = (with_new_token("first", 1), with_new_token("second", 1))
+    expect first.get("/accounts").status() == 401
+    expect second.get("/accounts").status() == 200
+    expect producer().get("/accounts").status() == 200
   })
 }

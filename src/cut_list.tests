@@ -1,9 +1,10 @@
 import keys
 import tasks
 import server/scenarios { TestClient, anonymous }
+import ./interview { with_one_line }
 import ./studio {
-  Person, Times, add_episode, add_person, add_tape, arrange, log_clip, log_line, narrate, play,
-  producer, test_keys, with_server,
+  now, post_airing, Person, Times, add_episode, add_person, add_tape, arrange, log_clip, log_line,
+  narrate, play, producer, test_keys, with_server,
 }
 
 with scenarios
@@ -124,6 +125,21 @@ test "a handle passes over anyone's lines, until they're withdrawn or retracted"
     expect ask(1).pulls()[0] == "19500-32000"
     log_line(1, ann, 30_700, 31_000, "Well")
     expect ask(1).pulls()[0] == "19500-30700"
+  })
+}
+
+test "a passage that was only in a handle is in no report, and leaves the next cut list" {
+  with_one_line((ann, _) => {
+    draft = arrange(1, [play(log_clip(1, 15_000, 25_000))])
+    list = ask(draft)
+    expect list.pulls() == ["13000-27000"]
+    expect post_airing(draft, list.exported_at, now()).status() == 201
+
+    _ = ann.withdraw(1, 10_000, 14_000)
+    report = producer().get("/withdrawals/1/drafts")
+    expect report.int_at("items.size") == 1 and report.int_at("items.0.draft_id") == 1
+    expect producer().get("/withdrawals/1/airings").int_at("items.size") == 0
+    expect ask(draft).pulls() == ["14000-27000"]
   })
 }
 

@@ -83,3 +83,11 @@ test "a draft that's sent again with its key is saved once" {
     expect producer().get("/episodes/{episode}/drafts").int_at("items.size") == 1
   })
 }
+
+test "a draft has up to 500 items" {
+  with_server(() => {
+    for (count, status) in [(500, 201), (501, 400)] {
+      expect post_draft(add_episode(), List.filled(count, narrate(1000))).status() == status
+    }
+  })
+}

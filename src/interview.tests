@@ -52,6 +52,12 @@ pub fn words_of(speaker: Person) -> Text { words_at(speaker.client, "/my/lines")
 
 pub fn running_ms() -> Int { producer().get("/drafts/1").int_at("running_ms") }
 
+// Returns what the draft's first clip plays.
+pub fn pieces() -> List<Text> {
+  shown = producer().get("/drafts/1").json_at("items.0.content.pieces")
+  json.decode<List<Times>>(shown).map(piece => "{piece.start_ms}-{piece.end_ms}")
+}
+
 // This isn't the server's own type, so it also holds its JSON to the names in README.md.
 data Listed is Json { span: Times, retraction_id: Int? }
 

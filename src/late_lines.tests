@@ -1,9 +1,10 @@
-import json
 import keys
 import tasks
 import server/scenarios { checkpoint }
-import ./interview { day_ms, running_ms, tape, with_interview, with_one_line, withdrawn, words_of }
-import ./studio { Times, add_tape, log_line, log_lines, producer, said, test_keys }
+import ./interview {
+  day_ms, pieces, running_ms, tape, with_interview, with_one_line, withdrawn, words_of,
+}
+import ./studio { add_tape, log_line, log_lines, producer, said, test_keys }
 
 with scenarios
 with Keys, keys.KeyChecks = test_keys()
@@ -42,12 +43,6 @@ test "a line over an earlier withdrawal refuses its batch, though someone else h
     _ = log_lines(tape, [said(ann, 22_000, 23_000, "over Bo"), said(bo, 10_000, 11_000, "b0")])
     expect withdrawn()[5..] == ["22000-23000"] and words_of(bo) == "b0 - b2"
   })
-}
-
-// Returns what the draft's first clip plays.
-fn pieces() -> List<Text> {
-  shown = producer().get("/drafts/1").json_at("items.0.content.pieces")
-  json.decode<List<Times>>(shown).map(piece => "{piece.start_ms}-{piece.end_ms}")
 }
 
 test "a retracted line that's corrected to a longer one is withdrawn, and its batch is saved" {
@@ -105,6 +100,17 @@ test "a late line joins its neighbours, unless its batch has someone else betwee
     _ = log_lines(tape, [said(ann, 80_000, 81_000, "an answer"), said(bo, 78_500, 79_500, "Why?")])
     expect withdrawn()[4..] == ["50000-78000", "80000-81000"]
     expect words_of(bo) == "b1 b2 Why?"
+  })
+}
+
+test "a pause that a late line took stays cut when someone else is logged in it" {
+  with_one_line((ann, bo) => {
+    _ = ann.retract(tape, 0, day_ms)
+    log_line(tape, ann, 22_000, 26_000, "a2")
+    log_line(tape, bo, 15_000, 21_000, "b1")
+    expect words_of(ann) == "- -" and words_of(bo) == "b1"
+    expect withdrawn() == ["10000-14000 of 1", "10000-26000"]
+    expect pieces() == ["0-10000", "26000-60000"]
   })
 }
 

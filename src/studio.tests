@@ -22,13 +22,16 @@ fn with_token(name: Str, token: Str) -> TestClient {
 
 pub fn producer() -> TestClient { with_token("producer", admin_token) }
 
+pub fn with_new_token(name: Str, account: Int) -> TestClient {
+  with_token(name, producer().post("/accounts/{account}/token", "").text_at("token"))
+}
+
 pub data Person { id: Int, client: TestClient }
 
 pub fn add_person(name: Str, role: Str = "speaker") -> Person {
   body = json.object().put("name", name).put("role", role).finish()
   id = producer().post("/accounts", body).int_at("id")
-  token = producer().post("/accounts/{id}/token", "").text_at("token")
-  Person { id, client: with_token(name, token) }
+  Person { id, client: with_new_token(name, id) }
 }
 
 pub fn Person.with_key(self, key: Str) -> Person {
@@ -51,8 +54,8 @@ pub fn said(speaker: Person, start_ms: Int, end_ms: Int, words: Str) -> Said {
   Said { speaker_id: speaker.id, span: Times { start_ms, end_ms }, words }
 }
 
-pub fn log_lines(tape: Int, lines: List<Said>) -> Reply {
-  producer().post("/tapes/{tape}/lines", json.object().put("lines", lines).finish())
+pub fn log_lines(tape: Int, lines: List<Said>, client: TestClient = producer()) -> Reply {
+  client.post("/tapes/{tape}/lines", json.object().put("lines", lines).finish())
 }
 
 pub fn log_line(tape: Int, speaker: Person, start_ms: Int, end_ms: Int, words: Str) {

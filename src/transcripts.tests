@@ -1,5 +1,6 @@
 import keys
 import server/scenarios
+import ./interview { with_one_line }
 import ./studio { add_person, add_tape, log_line, producer, said, test_keys, with_server, words_at }
 
 with scenarios
@@ -50,5 +51,28 @@ test "a producer deletes a line that was given to the wrong speaker" {
     expect ann.client.delete("/lines/1").status() == 403
     expect producer().delete("/lines/1").status() == 204
     expect words_at(ann.client, "/my/lines").is_empty()
+  })
+}
+
+test "a different batch under a used idempotency key isn't saved" {
+  with_one_line((_, bo) => {
+    used_key = producer().with_header("idempotency-key", "first")
+    expect studio.log_lines(1, [said(bo, 20_000, 24_000, "b1")], used_key).status() == 201
+
+    second = [said(bo, 30_000, 34_000, "b2")]
+    refused = studio.log_lines(1, second, used_key)
+    expect refused.status() == 409 and refused.text_at("code") == "already_done"
+    expect words_at(producer(), "/tapes/1/lines") == ["a1", "b1"]
+
+    saved = studio.log_lines(1, second, producer().with_header("idempotency-key", "second"))
+    expect saved.status() == 201 and saved.int_at("lines_on_tape") == 3
+  })
+}
+
+test "a batch has up to 1,000 lines" {
+  with_one_line((_, bo) => {
+    for (count, status) in [(1000, 201), (1001, 400)] {
+      expect studio.log_lines(1, List.filled(count, said(bo, 0, 1000, "Yes"))).status() == status
+    }
   })
 }

@@ -4,6 +4,7 @@ import server/db { Db }
 import server/scenarios { becomes_true, checkpoint, start }
 import server/test_db
 import ./database { Migrations }
+import ./interview { pieces, with_one_line, words_of }
 import ./main
 import ./studio {
   add_person, add_tape, log_line, log_lines, producer, said, span_on, test_keys, with_server,
@@ -92,6 +93,15 @@ test "withdrawn words can't be logged again, but what's left of their line can" 
   })
 }
 
+test "a withdrawn line that's logged again at another time has its words, and plays" {
+  with_one_line((ann, _) => {
+    _ = ann.withdraw(1, 10_000, 14_000)
+    expect producer().delete("/lines/1").status() == 204
+    log_line(1, ann, 20_000, 24_000, "a1")
+    expect words_of(ann) == "a1" and pieces() == ["0-10000", "14000-60000"]
+  })
+}
+
 test "withdrawn words aren't left in Postgres's statistics" {
   with_server(() => {
     (ann, tape) = (add_person("Ann"), add_tape())
@@ -131,9 +141,7 @@ test "words are stored in their line alone, and nowhere once they're withdrawn" 
       match step {
         :log(n) => {
           lines = [said(ann, n * 5000, n * 5000 + 4000, "secret {n}")]
-          reply = producer()
-            .with_header("idempotency-key", "key {at}")
-            .post("/tapes/{tape}/lines", json.object().put("lines", lines).finish())
+          reply = log_lines(tape, lines, producer().with_header("idempotency-key", "key {at}"))
           expect reply.status() == if withdrawn.has(n) { 409 } else { 201 }
         }
         :withdraw(n) => {
