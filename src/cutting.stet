@@ -77,7 +77,7 @@ pub fn Remains.of_tape(self, tape_id: Int) -> [Span] {
 }
 
 // Tells whether a span has any of some withdrawals' passages, without looking at each.
-pub type Passages { pub readonly withdrawals: [Withdrawal], by_tape: Map<Int, SpanIndex> }
+pub type WithdrawalIndex { pub readonly withdrawals: [Withdrawal], by_tape: Map<Int, SpanIndex> }
   claim every each in @withdrawals { @by_tape.has(each.tape_id) }
   claim every tape_id, index in @by_tape {
     every span: Span {
@@ -85,7 +85,7 @@ pub type Passages { pub readonly withdrawals: [Withdrawal], by_tape: Map<Int, Sp
     }
   }
 
-pub fn passages_of(withdrawals: [Withdrawal]) -> Passages {
+pub fn WithdrawalIndex.new(withdrawals: [Withdrawal]) -> WithdrawalIndex {
   claim result.withdrawals == withdrawals
 
   var by_tape = Map<Int, SpanIndex>()
@@ -93,10 +93,10 @@ pub fn passages_of(withdrawals: [Withdrawal]) -> Passages {
     by_tape[tape_id] = SpanIndex(group.map(each => each.span))
   }
 
-  Passages { withdrawals, by_tape }
+  WithdrawalIndex { withdrawals, by_tape }
 }
 
-pub fn Passages.overlap(self, tape_id: Int, span: Span) -> Bool {
+pub fn WithdrawalIndex.overlaps(self, tape_id: Int, span: Span) -> Bool {
   claim result == not is_clear(tape_id, span, @withdrawals)
 
   @by_tape.get(tape_id) is some(index) and index.overlaps(span)

@@ -5,7 +5,8 @@ import server/http { Staff }
 import ./access { Producer }
 import ./ownership { Talk, Turn }
 import ./retractions { Retraction }
-import ./spans { Span }
+import ./spans
+import ./withdrawals { Passage }
 
 // Returns the retractions that these lines are logged over, oldest first.
 pub fn retractions_met(
@@ -20,9 +21,6 @@ pub fn retractions_met(
     """)
   standing.filter(retraction => batch.any(line => retraction.meets(line)))
 }
-
-pub data Passage { speaker_id: Int, span: Span }
-Passage is Row
 
 // Call this once the batch's lines are stored, since passages are found from all of the tape's.
 pub fn withdraw(edit tx: Tx, producer: Producer, tape_id: Int, met: [Retraction]) {

@@ -11,7 +11,7 @@ import ./access
 import ./ownership { Talk, Turn }
 import ./span_index { SpanIndex }
 import ./spans { Span }
-import ./wire { NoQuery, Paging }
+import ./wire { NoQuery, Paging, TapeSpan }
 import ./withdrawals
 
 pub fn add_routes(edit router: http.Router<Text>) {
@@ -38,8 +38,6 @@ pub Retraction is Row
 pub fn Retraction.meets(self, line: Turn) -> Bool {
   @speaker_id == line.speaker_id and @span.overlaps(line.span)
 }
-
-data Stretch is Json { tape_id: Int, span: Span }
 
 const max_retractions_from_tape = 100
 
@@ -69,8 +67,8 @@ pub fn new_passages(talk: Talk, speaker_id: Int, stretch: Span, withdrawn: [Span
 type Plan = repeat(Retraction) | withdraw(List<Span>)
 
 // Decides what retracting the stretch would do now, and fails if it would be refused.
-fn plan(edit tx: Tx, speaker: SignedIn<Text>, stretch: Stretch) -> Plan {
-  Stretch { tape_id, span } = stretch
+fn plan(edit tx: Tx, speaker: SignedIn<Text>, asked: TapeSpan) -> Plan {
+  TapeSpan { tape_id, span } = asked
   speaker_id = access.account_id(speaker)
   earlier = own_on_tape(edit tx, speaker, tape_id)
   if earlier.first_where(each => each.span.contains(span)) is some(same) { return :repeat(same) }
@@ -122,19 +120,19 @@ spec fn takes_all_of(
   }
 }
 
-fn retract(speaker: SignedIn<Text>, edit tx: Tx, _query: NoQuery, stretch: Stretch) -> Retraction {
+fn retract(speaker: SignedIn<Text>, edit tx: Tx, _query: NoQuery, asked: TapeSpan) -> Retraction {
   // What's saved is what was asked for, and leaves nothing that the speaker says in it.
   claim before save(_, by, tape_id, span, passages) {
     identical(by, speaker)
-      and tape_id == stretch.tape_id
-      and span == stretch.span
+      and tape_id == asked.tape_id
+      and span == asked.span
       and takes_all_of(span, speaker, tape_id, passages)
   }
 
   // A success was saved just now, unless one of the speaker's retractions already covers it.
   claim if succeeds {
     save returned _ or any own_on_tape(_, _, tape_id) returned earlier {
-      tape_id == stretch.tape_id and earlier.has(result) and stretch.span.is_inside(result.span)
+      tape_id == asked.tape_id and earlier.has(result) and asked.span.is_inside(result.span)
     }
   }
 
@@ -142,7 +140,7 @@ fn retract(speaker: SignedIn<Text>, edit tx: Tx, _query: NoQuery, stretch: Stret
   // saved.
   claim if fails { own_on_tape failed _ or access.turns_during called }
   claim before access.turns_during(_, tape_id, span) {
-    tape_id == stretch.tape_id and span == stretch.span
+    tape_id == asked.tape_id and span == asked.span
   }
 
   claim if any own_on_tape(_, _, _) returned earlier { earlier.size < 100 } {
@@ -153,21 +151,21 @@ fn retract(speaker: SignedIn<Text>, edit tx: Tx, _query: NoQuery, stretch: Stret
     }
   }
 
-  match plan(edit tx, speaker, stretch) {
+  match plan(edit tx, speaker, asked) {
     :repeat(same) => same
-    :withdraw(passages) => save(edit tx, speaker, stretch.tape_id, stretch.span, passages)
+    :withdraw(passages) => save(edit tx, speaker, asked.tape_id, asked.span, passages)
   }
 }
 
 data Preview is Json { passages: List<Span>, line_ids: List<Int> }
 
-fn preview(speaker: SignedIn<Text>, edit tx: Tx, _query: NoQuery, stretch: Stretch) -> Preview {
-  :withdraw(passages) = plan(edit tx, speaker, stretch)
+fn preview(speaker: SignedIn<Text>, edit tx: Tx, _query: NoQuery, asked: TapeSpan) -> Preview {
+  :withdraw(passages) = plan(edit tx, speaker, asked)
     else return Preview { passages: [], line_ids: [] }
   line_ids = tx.all<Int>("""
     select id from {access.own_lines(speaker)}
-    where tape_id = {stretch.tape_id} and words is not null
-      and start_ms < {stretch.span.end_ms} and {stretch.span.start_ms} < end_ms
+    where tape_id = {asked.tape_id} and words is not null
+      and start_ms < {asked.span.end_ms} and {asked.span.start_ms} < end_ms
     order by start_ms, id
     """)
   Preview { passages, line_ids }

@@ -1,6 +1,6 @@
 // Lays a draft's items end to end, as they play once the withdrawals are cut out.
 import json { Json }
-import ./cutting { Clip, CutClip, Remains }
+import ./cutting { Clip, CutClip, Remains, WithdrawalIndex }
 import ./spans { Span }
 import ./wire { LengthMs }
 import ./withdrawals { Withdrawal }
@@ -164,11 +164,11 @@ pub fn RunningOrder.clips_that_play(self, withdrawals: [Withdrawal]) -> List<Int
     }
   }
 
-  passages = cutting.passages_of(withdrawals)
+  withdrawn = WithdrawalIndex(withdrawals)
   var ids = List<Int>()
   for slot in @slots {
     :clip(clip) = slot.content else continue
-    if clip.pieces.any(piece => passages.overlap(clip.tape_id, piece)) {
+    if clip.pieces.any(piece => withdrawn.overlaps(clip.tape_id, piece)) {
       ids.push_unique(clip.clip_id)
     }
   }

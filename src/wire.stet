@@ -5,7 +5,7 @@ import sql { Row }
 import url
 import server/http
 import server/owned
-import ./spans
+import ./spans { Span }
 
 // Reads a list's `after` and `limit` from the query string.
 pub type Paging = owned.Wanted<100>
@@ -26,6 +26,10 @@ pub NoQuery is http.Input {
     NoQuery {}
   }
 }
+
+// What a speaker asks to withdraw or retract. Nothing has yet checked whose words are in it.
+pub data TapeSpan { tape_id: Int, span: Span }
+pub TapeSpan is Json
 
 // For the routes that cut clips, which are all for staff. A report on a draft whose tapes have
 // 500,000 withdrawals computes for a little over the usual 250 ms.

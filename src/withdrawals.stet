@@ -10,7 +10,7 @@ import server/verbs { Verbs }
 import ./access
 import ./ownership { Turn }
 import ./spans { Span }
-import ./wire { NoQuery, Paging }
+import ./wire { NoQuery, Paging, TapeSpan }
 
 pub fn add_routes(edit router: http.Router<Text>) {
   // A retry finds the first withdrawal without a key, and stored keys would get around the quota.
@@ -18,6 +18,10 @@ pub fn add_routes(edit router: http.Router<Text>) {
   router.read("GET /my/withdrawals", list_own_withdrawals)
   router.read("GET /withdrawals", list_withdrawals)
 }
+
+// A span of one speaker's own words, which a withdrawal takes from a tape.
+pub data Passage { speaker_id: Int, span: Span }
+pub Passage is Row
 
 pub data Withdrawal {
   id: Int,
@@ -35,22 +39,20 @@ pub Withdrawal is Row
 // no other between them.
 pub type Together = List<Withdrawal> where it.size >= 1
 
-data Passage is Json { tape_id: Int, span: Span }
-
 // This keeps one speaker from filling the database a millisecond at a time. Whole lines can always
 // be withdrawn, so it never leaves them with words that they can't take back.
 const max_free_form_withdrawals = 1000
 
-fn withdraw(speaker: SignedIn<Text>, edit tx: Tx, _query: NoQuery, passage: Passage) -> Withdrawal {
+fn withdraw(speaker: SignedIn<Text>, edit tx: Tx, _query: NoQuery, asked: TapeSpan) -> Withdrawal {
   // What's saved is what was asked for.
   claim before save(_, by, tape_id, span) {
-    identical(by, speaker) and tape_id == passage.tape_id and span == passage.span
+    identical(by, speaker) and tape_id == asked.tape_id and span == asked.span
   }
 
   // A success was saved just now, unless one of the speaker's withdrawals already covers it.
   claim if succeeds {
     save returned _ or any own_on_tape(_, _, tape_id) returned earlier {
-      tape_id == passage.tape_id and any each in earlier { passage.span.is_inside(each.span) }
+      tape_id == asked.tape_id and any each in earlier { asked.span.is_inside(each.span) }
     }
   }
 
@@ -58,22 +60,20 @@ fn withdraw(speaker: SignedIn<Text>, edit tx: Tx, _query: NoQuery, passage: Pass
   // and a whole line of theirs always is.
   claim if fails { own_on_tape failed _ or access.turns_during called }
   claim before access.turns_during(_, tape_id, span) {
-    tape_id == passage.tape_id and span == passage.span
+    tape_id == asked.tape_id and span == asked.span
   }
 
   claim after access.turns_during(_, _, _) returned turns {
-    if turns.has(Turn { speaker_id: access.account_id(speaker), span: passage.span }) {
-      save called
-    }
+    if turns.has(Turn { speaker_id: access.account_id(speaker), span: asked.span }) { save called }
   }
 
   claim if any own_on_tape(_, _, _) returned earlier { earlier.size < 1000 } {
     after access.turns_during(_, _, _) returned turns {
-      if ownership.belongs_to(access.account_id(speaker), passage.span, turns) { save called }
+      if ownership.belongs_to(access.account_id(speaker), asked.span, turns) { save called }
     }
   }
 
-  Passage { tape_id, span } = passage
+  TapeSpan { tape_id, span } = asked
   speaker_id = access.account_id(speaker)
   earlier = own_on_tape(edit tx, speaker, tape_id)
   if earlier.first_where(each => each.span.contains(span)) is some(same) { return same }
