@@ -1,5 +1,4 @@
 // A retraction stands, so a line that's logged over it afterward is withdrawn with its batch.
-import sql { Row }
 import server/db { Tx }
 import server/http { Staff }
 import ./access { Producer }
@@ -92,17 +91,8 @@ fn passages_to_add(met: [Retraction], turns: [Turn], earlier: [Passage]) -> List
   added
 }
 
-data PassageRow is Row { id: Int, tape_id: Int, passage: Passage }
-
 // The claims in main.stet say when this may be called. These rows name no retraction, so they leave
 // its count and its reports as they were.
 fn save(edit tx: Tx, producer: Producer, tape_id: Int, passages: [Passage]) {
-  first_id = access.last_withdrawal_id(edit tx) + 1
-  rows = List.filled_by(passages.size, at => PassageRow {
-    id: first_id + at,
-    tape_id,
-    passage: passages[at],
-  })
-
-  _ = tx.insert_all(producer.withdrawals(), rows)
+  withdrawals.add_all(edit tx, producer.withdrawals(), tape_id, passages)
 }

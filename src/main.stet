@@ -54,6 +54,7 @@ claim before late_lines.save(_, _, tape_id, passages) inside db.change {
 
 claim never uses access.Producer.withdrawals except [late_lines.save]
 claim never uses access.writable_withdrawals except [withdrawals.save, retractions.save]
+claim never uses withdrawals.add_all except [retractions.save, late_lines.save]
 claim never uses access.erase_own_words except [withdrawals.save, retractions.save]
 claim never uses access.writable_retractions except [retractions.save]
 

@@ -12,7 +12,7 @@ import ./ownership { Talk, Turn }
 import ./span_index { SpanIndex }
 import ./spans { Span }
 import ./wire { NoQuery, Paging, TapeSpan }
-import ./withdrawals
+import ./withdrawals { Passage }
 
 pub fn add_routes(edit router: http.Router<Text>) {
   // As with a withdrawal, a retry needs no key, and stored keys would get around the quota.
@@ -171,8 +171,6 @@ fn preview(speaker: SignedIn<Text>, edit tx: Tx, _query: NoQuery, asked: TapeSpa
   Preview { passages, line_ids }
 }
 
-data PassageRow is Row { id: Int, tape_id: Int, span: Span, retraction_id: Int }
-
 // The claims in main.stet say when this may be called. All of its rows are dated by now(), which
 // is when the transaction began.
 fn save(
@@ -187,15 +185,8 @@ fn save(
     values ({tape_id}, {stretch.start_ms}, {stretch.end_ms}, {passages.size}) returning *
     """))
 
-  first_id = access.last_withdrawal_id(edit tx) + 1
-  rows = List.filled_by(passages.size, at => PassageRow {
-    id: first_id + at,
-    tape_id,
-    span: passages[at],
-    retraction_id: retraction.id,
-  })
-
-  _ = tx.insert_all(access.writable_withdrawals(speaker), rows)
+  own = access.writable_withdrawals(speaker)
+  withdrawals.add_all(edit tx, own, tape_id, passages, retraction.id)
 
   // This is slow on a long tape, so it waits until no other withdrawal can take those ids.
   tx.execute(access.erase_own_words(speaker, tape_id, stretch))

@@ -98,20 +98,57 @@ pub fn own_on_tape(edit tx: Tx, speaker: SignedIn<Text>, tape_id: Int) -> List<W
   tx.all<Withdrawal>("select * from {own} where tape_id = {tape_id} order by id")
 }
 
-// The claims in main.stet say when this may be called.
-fn save(edit tx: Tx, speaker: SignedIn<Text>, tape_id: Int, span: Span) -> Withdrawal {
-  tx.execute(access.erase_own_words(speaker, tape_id, span))
-  id = access.last_withdrawal_id(edit tx) + 1
-  row.required(tx.execute_one<Withdrawal>("""
-    insert into {access.writable_withdrawals(speaker)} (id, tape_id, start_ms, end_ms)
-    values ({id}, {tape_id}, {span.start_ms}, {span.end_ms}) returning *
-    """))
-}
-
 fn list_own_withdrawals(speaker: SignedIn<Text>, paging: Paging) -> Page<Withdrawal> {
   db.page<Withdrawal>(access.own_withdrawals(speaker), "id desc", paging.page())
 }
 
 fn list_withdrawals(staff: Staff<Text>, paging: Paging) -> Page<Withdrawal> {
   db.page<Withdrawal>(access.withdrawals(staff), "id desc", paging.page())
+}
+
+// ## Saving
+// Every withdrawal is added here, whether it's sent alone, in a retraction or for a late line.
+
+// P is a Passage, or just a Span for a speaker's own rows, since the library fills in their id.
+data NewWithdrawal<P> { id: Int, tape_id: Int, passage: P, retraction_id: Int? }
+NewWithdrawal<P: Row> is Row
+
+// Gives the passages the next ids, in order and with no gaps. Reports rely on that, since they tell
+// which withdrawals came earlier by their ids.
+fn numbered<P: Copy + Owned>(
+  edit tx: Tx,
+  tape_id: Int,
+  passages: [P],
+  retraction_id: Int? = none,
+) -> List<NewWithdrawal<P>> {
+  first_id = access.last_withdrawal_id(edit tx) + 1
+  List.filled_by(passages.size, at => NewWithdrawal {
+    id: first_id + at,
+    tape_id,
+    passage: passages[at],
+    retraction_id,
+  })
+}
+
+// The claims in main.stet say when this may be called. Its reply needs the stored row, which
+// add_all would take another statement to read.
+fn save(edit tx: Tx, speaker: SignedIn<Text>, tape_id: Int, span: Span) -> Withdrawal {
+  tx.execute(access.erase_own_words(speaker, tape_id, span))
+  id = numbered(edit tx, tape_id, [span])[0].id
+  row.required(tx.execute_one<Withdrawal>("""
+    insert into {access.writable_withdrawals(speaker)} (id, tape_id, start_ms, end_ms)
+    values ({id}, {tape_id}, {span.start_ms}, {span.end_ms}) returning *
+    """))
+}
+
+// The caller brings its own right to write the table, so this gives nobody more access.
+pub fn add_all<W: sql.Inserted, P: Row + Copy + Owned>(
+  edit tx: Tx,
+  writable: sql.Writable<access.Withdrawals, W>,
+  tape_id: Int,
+  passages: [P],
+  retraction_id: Int? = none,
+) {
+  rows = numbered(edit tx, tape_id, passages, retraction_id)
+  _ = tx.insert_all(writable, rows)
 }
