@@ -8,7 +8,7 @@ import server/http { Created, Staff }
 import server/row
 import server/verbs { Verbs }
 import ./access { Producer }
-import ./database
+import ./db_clock
 import ./drafts
 import ./wire { Added, Paging }
 
@@ -39,7 +39,7 @@ fn add_airing(producer: Producer, edit tx: Tx, id: Int, new: NewAiring) -> Creat
   NewAiring { exported_at, aired_at } = new
   draft = drafts.find(edit tx, producer.staff, id)
 
-  now = database.now(edit tx)
+  now = db_clock.transaction_start(edit tx)
   error.check(aired_at <= now, "An airing is recorded once it has happened.", code: "in_future")
   error.check(
     exported_at <= aired_at,

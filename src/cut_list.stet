@@ -1,15 +1,63 @@
 // Lists each piece that a draft plays, with the tape that the producer copies to mix it.
 import json { Json }
+import server/db { Tx }
+import server/http { Staff }
+import server/verbs { Verbs }
+import ./clips
 import ./cutting
+import ./db_clock
+import ./drafts
 import ./handles { HandleMs }
 import ./running_order { Slot }
 import ./spans { Span }
 import ./tapes { Tape }
+import ./wire
 import ./withdrawals { Withdrawal }
 
+pub fn add_routes(edit router: http.Router<Text>) {
+  router.with(wire.cutting_limits, group => group.query("GET /drafts/:id/cuts", show_cuts))
+}
+
 // `item` is its clip's position in the draft, and `at_ms` is when it begins in the episode.
-pub data Cut { item: Int, clip_id: Int, tape_id: Int, at_ms: Int, span: Span, pull: Span }
-pub Cut is Json
+data Cut { item: Int, clip_id: Int, tape_id: Int, at_ms: Int, span: Span, pull: Span }
+Cut is Json
+
+data Handles is http.Query { handle_ms: HandleMs = 2000 }
+
+// A mix has the pieces that there were at `exported_at`, so that's the time for its airing to give.
+data CutList is Json { draft_id: Int, exported_at: Moment, running_ms: Int, cuts: List<Cut> }
+
+fn show_cuts(staff: Staff<Text>, edit tx: Tx, id: Int, wanted: Handles) -> CutList {
+  // It has just the pieces and the length that the draft plays, whatever handles were asked for.
+  claim if succeeds {
+    any drafts.contents(_, _, draft_id) returned stored {
+      draft_id == id
+        and result.running_ms == stored.running_order().running_ms
+        and are_pieces_of(result.cuts, stored.running_order().slots)
+    }
+  }
+
+  // Each pull is as long as it can be, given its tape and the withdrawals that were read for it.
+  claim if succeeds {
+    any drafts.contents(_, _, _) returned stored {
+      any tapes.by_id(_, _, _) returned used {
+        every cut in result.cuts {
+          clips.were_read_for(stored.withdrawals, cut.tape_id)
+            and cut.has_longest_pull(stored.withdrawals, used, wanted.handle_ms)
+        }
+      }
+    }
+  }
+
+  draft = drafts.find(edit tx, staff, id)
+  exported_at = db_clock.transaction_start(edit tx)
+  stored = drafts.contents(edit tx, staff, id)
+  used = tapes.by_id(edit tx, staff, stored.tape_ids())
+
+  order = stored.running_order()
+  cuts = cuts_of(order.slots, stored.withdrawals, used, wanted.handle_ms)
+  CutList { draft_id: draft.id, exported_at, running_ms: order.running_ms, cuts }
+}
 
 // It's one of its item's pieces, and begins as the piece before it ends.
 spec fn Cut.is_played_in(self, slots: [Slot]) -> Bool {
@@ -45,13 +93,13 @@ spec fn lists_every_piece(cuts: [Cut], slots: [Slot]) -> Bool {
 }
 
 // Each piece has one cut, in playing order, and there are no others.
-pub spec fn are_pieces_of(cuts: [Cut], slots: [Slot]) -> Bool {
+spec fn are_pieces_of(cuts: [Cut], slots: [Slot]) -> Bool {
   every cut in cuts { cut.is_played_in(slots) }
     and are_in_playing_order(cuts)
     and lists_every_piece(cuts, slots)
 }
 
-pub spec fn Cut.has_longest_pull(
+spec fn Cut.has_longest_pull(
   self,
   withdrawals: [Withdrawal],
   used: Map<Int, Tape>,
@@ -61,7 +109,7 @@ pub spec fn Cut.has_longest_pull(
     and handles.is_longest_pull(@pull, @span, tape, withdrawals, handle_ms)
 }
 
-pub fn cuts_of(
+fn cuts_of(
   slots: [Slot],
   withdrawals: [Withdrawal],
   used: Map<Int, Tape>,

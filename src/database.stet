@@ -2,11 +2,6 @@
 import server/db
 import server/db_rules
 import server/idempotency_sql
-import server/row
-
-// Returns when the transaction began, by the clock that dates withdrawals. That's no later than
-// anything that it reads.
-pub fn now(edit tx: db.Tx) -> Moment { row.required(tx.one<Moment>("select now()")) }
 
 pub type Migrations {}
 

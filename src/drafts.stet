@@ -5,21 +5,16 @@ import json { Json }
 import sql { Row }
 import server/db { Page, Tx }
 import server/http { Created, Staff }
-import server/owned
 import server/row
 import server/verbs { Verbs }
 import ./access { Producer }
 import ./clips
-import ./cut_list { Cut }
 import ./cutting { Clip }
-import ./database
 import ./effects { Effect }
 import ./episodes
-import ./handles { HandleMs }
 import ./running_order { Item, Narration, RunningOrder, Slot }
 import ./spans
-import ./tapes
-import ./wire { Added, LengthMs, Words }
+import ./wire { Added, LengthMs, ShortPaging, Words }
 import ./withdrawals { Together, Withdrawal }
 
 pub fn add_routes(edit router: http.Router<Text>) {
@@ -30,7 +25,6 @@ pub fn add_routes(edit router: http.Router<Text>) {
   router.with(wire.cutting_limits, group => {
     group.query("GET /episodes/:id/drafts", list_drafts)
     group.query("GET /drafts/:id", show_draft)
-    group.query("GET /drafts/:id/cuts", show_cuts)
   })
 }
 
@@ -134,9 +128,9 @@ pub fn find(edit tx: Tx, staff: Staff<Text>, id: Int) -> Draft {
   error.found(tx.find<Draft>(access.drafts(staff), id))
 }
 
-// A draft's items, and every withdrawal from their tapes. The fields are private, so other
-// modules only get a draft once it has been cut.
-pub type Contents { items: List<Item>, withdrawals: List<Withdrawal> }
+// A draft's items, and every withdrawal from their tapes. The items are private, so other modules
+// only get a draft once it has been cut.
+pub type Contents { items: List<Item>, pub readonly withdrawals: List<Withdrawal> }
 
 pub fn contents(edit tx: Tx, staff: Staff<Text>, draft_id: Int) -> Contents {
   // However many tapes the draft uses, none is left out.
@@ -181,7 +175,11 @@ pub proof fn item_reads_back(sent: NewItem, draft_id: Int, position: Int, used: 
   }
 }
 
-pub fn Contents.now(self) -> RunningOrder { running_order.lay_out(@items, @withdrawals) }
+pub fn Contents.running_order(self) -> RunningOrder { running_order.lay_out(@items, @withdrawals) }
+
+pub fn Contents.tape_ids(self) -> List<Int> {
+  @items.filter_map(item => if item is :clip(clip) { clip.tape_id } else { none })
+}
 
 // Returns the draft as it played once this withdrawal was made, and before the next.
 pub fn Contents.as_of(self, withdrawal_id: Int) -> RunningOrder {
@@ -241,55 +239,14 @@ fn show_draft(staff: Staff<Text>, edit tx: Tx, id: Int) -> Summary {
   }
 
   draft = find(edit tx, staff, id)
-  order = contents(edit tx, staff, id).now()
+  order = contents(edit tx, staff, id).running_order()
   Summary { ..draft.summary(order), items: order.slots }
 }
 
-data Handles is http.Query { handle_ms: HandleMs = 2000 }
-
-// A mix has the pieces that there were at `exported_at`, so that's the time for its airing to give.
-data CutList is Json { draft_id: Int, exported_at: Moment, running_ms: Int, cuts: List<Cut> }
-
-fn show_cuts(staff: Staff<Text>, edit tx: Tx, id: Int, wanted: Handles) -> CutList {
-  // It has just the pieces and the length that the draft plays, whatever handles were asked for.
-  claim if succeeds {
-    any contents(_, _, draft_id) returned stored {
-      draft_id == id
-        and result.running_ms == stored.now().running_ms
-        and cut_list.are_pieces_of(result.cuts, stored.now().slots)
-    }
-  }
-
-  // Each pull is as long as it can be, given its tape and the withdrawals that were read for it.
-  claim if succeeds {
-    any contents(_, _, _) returned stored {
-      any tapes.by_id(_, _, _) returned used {
-        every cut in result.cuts {
-          clips.were_read_for(stored.withdrawals, cut.tape_id)
-            and cut.has_longest_pull(stored.withdrawals, used, wanted.handle_ms)
-        }
-      }
-    }
-  }
-
-  draft = find(edit tx, staff, id)
-  exported_at = database.now(edit tx)
-  stored = contents(edit tx, staff, id)
-  tape_ids = stored.items.filter_map(item => if item is :clip(clip) { clip.tape_id } else { none })
-  used = tapes.by_id(edit tx, staff, tape_ids)
-
-  order = stored.now()
-  cuts = cut_list.cuts_of(order.slots, stored.withdrawals, used, wanted.handle_ms)
-  CutList { draft_id: draft.id, exported_at, running_ms: order.running_ms, cuts }
-}
-
-// Each draft on a page has to be cut, so these pages are short.
-pub type DraftPaging = owned.Wanted<20>
-
-fn list_drafts(staff: Staff<Text>, edit tx: Tx, id: Int, paging: DraftPaging) -> Page<Summary> {
+fn list_drafts(staff: Staff<Text>, edit tx: Tx, id: Int, paging: ShortPaging) -> Page<Summary> {
   episode = episodes.find(edit tx, staff, id)
   rows = access.drafts(staff).where("episode_id = {episode.id}")
   page = tx.page<Draft>(rows, "id desc", paging.page())
-  items = page.items.map(draft => draft.summary(contents(edit tx, staff, draft.id).now()))
+  items = page.items.map(draft => draft.summary(contents(edit tx, staff, draft.id).running_order()))
   Page { items, next: page.next }
 }

@@ -13,6 +13,7 @@ import ./access { Role }
 import ./accounts
 import ./airings
 import ./clips
+import ./cut_list
 import ./database
 import ./drafts
 import ./episodes
@@ -70,6 +71,7 @@ fn add_routes(edit router: http.Router<Text>) {
   clips.add_routes(edit router)
   episodes.add_routes(edit router)
   drafts.add_routes(edit router)
+  cut_list.add_routes(edit router)
   reports.add_routes(edit router)
   airings.add_routes(edit router)
   router.health("/healthz", () => true)

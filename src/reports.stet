@@ -9,11 +9,11 @@ import server/http { Staff }
 import server/verbs { Verbs }
 import ./access
 import ./airings { Airing }
-import ./drafts { Draft, DraftPaging }
+import ./drafts { Draft }
 import ./effects { Effect }
 import ./episodes { Episode }
 import ./retractions { Retraction }
-import ./wire
+import ./wire { ShortPaging }
 import ./withdrawals { Together, Withdrawal }
 
 pub fn add_routes(edit router: http.Router<Text>) {
@@ -29,7 +29,7 @@ fn withdrawal_drafts(
   staff: Staff<Text>,
   edit tx: Tx,
   id: Int,
-  paging: DraftPaging,
+  paging: ShortPaging,
 ) -> Page<AffectedDraft> {
   withdrawal = error.found(tx.find<Withdrawal>(access.withdrawals(staff), id))
   list_affected_drafts(edit tx, staff, [withdrawal], paging)
@@ -39,7 +39,7 @@ fn withdrawal_airings(
   staff: Staff<Text>,
   edit tx: Tx,
   id: Int,
-  paging: DraftPaging,
+  paging: ShortPaging,
 ) -> Page<AffectedAiring> {
   withdrawal = error.found(tx.find<Withdrawal>(access.withdrawals(staff), id))
   list_affected_airings(edit tx, staff, [withdrawal], paging)
@@ -49,7 +49,7 @@ fn retraction_drafts(
   staff: Staff<Text>,
   edit tx: Tx,
   id: Int,
-  paging: DraftPaging,
+  paging: ShortPaging,
 ) -> Page<AffectedDraft> {
   taken = taken_by_retraction(edit tx, staff, id) else return Page { items: [], next: none }
   list_affected_drafts(edit tx, staff, taken, paging)
@@ -59,7 +59,7 @@ fn retraction_airings(
   staff: Staff<Text>,
   edit tx: Tx,
   id: Int,
-  paging: DraftPaging,
+  paging: ShortPaging,
 ) -> Page<AffectedAiring> {
   taken = taken_by_retraction(edit tx, staff, id) else return Page { items: [], next: none }
   list_affected_airings(edit tx, staff, taken, paging)
@@ -125,7 +125,7 @@ fn list_affected_drafts(
   edit tx: Tx,
   staff: Staff<Text>,
   taken: Together,
-  paging: DraftPaging,
+  paging: ShortPaging,
 ) -> Page<AffectedDraft> {
   rows = drafts_logged_with(staff, taken).where("last_withdrawal_id < {taken[0].id}")
   first_page_with_items(paging.page(), wanted => {
@@ -170,7 +170,7 @@ fn list_affected_airings(
   edit tx: Tx,
   staff: Staff<Text>,
   taken: Together,
-  paging: DraftPaging,
+  paging: ShortPaging,
 ) -> Page<AffectedAiring> {
   candidates = drafts_logged_with(staff, taken)
   rows = access.airings(staff)

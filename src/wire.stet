@@ -10,6 +10,9 @@ import ./spans { Span }
 // Reads a list's `after` and `limit` from the query string.
 pub type Paging = owned.Wanted<100>
 
+// For a list of drafts or airings that has to cut a whole draft for each entry.
+pub type ShortPaging = owned.Wanted<20>
+
 // A handler that takes this refuses any query parameter, where others ignore those that they don't
 // know. It's for what can't be undone, since the caller may think that `?preview=true` is harmless.
 pub type NoQuery {}
