@@ -15,6 +15,7 @@ import ./airings
 import ./clips
 import ./cut_list
 import ./database
+import ./draft_views
 import ./drafts
 import ./episodes
 import ./late_lines
@@ -71,6 +72,7 @@ fn add_routes(edit router: http.Router<Text>) {
   clips.add_routes(edit router)
   episodes.add_routes(edit router)
   drafts.add_routes(edit router)
+  draft_views.add_routes(edit router)
   cut_list.add_routes(edit router)
   reports.add_routes(edit router)
   airings.add_routes(edit router)
