@@ -10,16 +10,11 @@ import ./studio {
 with scenarios
 with Keys, keys.KeyChecks = test_keys()
 
-fn add_tape_of(length_ms: Int) -> Int {
-  body = json.object().put("title", "More").put("length_ms", length_ms).finish()
-  producer().post("/tapes", body).int_at("id")
-}
-
 // Tape 1 lasts 60 s, and tape 2 lasts 30 s. Draft 1 is narration, and then clips 1, 2 and 1.
 fn with_draft(scene: fn(Person)) {
   with_server(() => {
     ann = add_person("Ann")
-    expect add_tape() == 1 and add_tape_of(30_000) == 2
+    expect add_tape() == 1 and add_tape(30_000) == 2
     log_line(1, ann, 22_000, 25_000, "I never liked him")
     log_line(2, ann, 10_000, 14_000, "Nor did she")
     expect log_clip(1, 20_000, 30_000) == 1 and log_clip(2, 10_000, 14_000) == 2
@@ -177,7 +172,7 @@ test "a cut list is refused for a bad handle, caller or draft" {
 test "a day-long draft's 500 cuts come in one reply" {
   set_time_limit(2m)
   with_draft(_ => {
-    tape = add_tape_of(86_400_000)
+    tape = add_tape(86_400_000)
     items = List.filled_by(500, n => play(log_clip(tape, n * 172_800, (n + 1) * 172_800)))
     pulls = ask(arrange(1, items)).pulls()
     expect pulls.size == 500 and pulls[0] == "0-174800" and pulls[499] == "86225200-86400000"

@@ -1,12 +1,4 @@
-import ./spans { Ms }
-import ./withdrawals { Withdrawal }
-
-fn span(start_ms: Ms, end_ms: Ms) -> Span { Span { start_ms, end_ms } }
-
-fn withdrawn(tape_id: Int, start_ms: Ms, end_ms: Ms) -> Withdrawal {
-  span = Span { start_ms, end_ms }
-  Withdrawal { id: 1, tape_id, speaker_id: 1, span, withdrawn_at: Moment.epoch() }
-}
+import ./samples { span, withdrawal }
 
 // The piece is from tape 1, which lasts a minute.
 fn pulled(piece: Span, handle_ms: HandleMs, withdrawals: [Withdrawal] = []) -> Span {
@@ -24,17 +16,17 @@ test "a handle is as long as was asked for, until its tape runs out" {
 }
 
 test "a handle has no length where its piece touches a withdrawn passage" {
-  expect pulled(middle, 2000, [withdrawn(1, 19_999, 20_000)]) == span(20_000, 32_000)
-  expect pulled(middle, 2000, [withdrawn(1, 30_000, 30_001)]) == span(18_000, 30_000)
+  expect pulled(middle, 2000, [withdrawal(1, 19_999, 20_000)]) == span(20_000, 32_000)
+  expect pulled(middle, 2000, [withdrawal(1, 30_000, 30_001)]) == span(18_000, 30_000)
 }
 
 test "a handle stops at the nearest withdrawn passage on its own tape" {
   withdrawals = [
-    withdrawn(1, 31_500, 31_600),
-    withdrawn(1, 15_000, 18_001),
-    withdrawn(2, 0, 60_000),
-    withdrawn(1, 30_400, 30_401),
-    withdrawn(1, 16_000, 17_000),
+    withdrawal(1, 31_500, 31_600),
+    withdrawal(1, 15_000, 18_001),
+    withdrawal(2, 0, 60_000),
+    withdrawal(1, 30_400, 30_401),
+    withdrawal(1, 16_000, 17_000),
   ]
   expect pulled(middle, 2000, withdrawals) == span(18_001, 30_400)
 }

@@ -16,7 +16,7 @@ pub const day_ms = 86_400_000
 pub fn with_interview(scene: fn(Person, Person)) {
   with_server(() => {
     (ann, bo) = (add_person("Ann"), add_person("Bo"))
-    _ = producer().post("/tapes", `{"title":"An interview","length_ms":120000}`)
+    _ = add_tape(120_000)
     _ = log_lines(tape, [
       said(ann, 10_000, 14_000, "a1"),
       said(ann, 16_000, 20_000, "a2"),

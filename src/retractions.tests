@@ -1,9 +1,9 @@
 import keys
 import tasks
-import server/db { Db }
 import server/scenarios { Reply, anonymous }
 import server/test_db
 import ./interview { day_ms, running_ms, tape, with_interview, with_one_line, withdrawn, words_of }
+import ./stored { run_sql }
 import ./studio {
   Person, add_person, add_tape, log_line, nothing_logged, producer, span_on, test_keys,
 }
@@ -16,12 +16,6 @@ const all_of_anns: List<Text> = [
 ]
 
 fn retraction_count() -> Int { producer().get("/retractions").int_at("items.size") }
-
-fn run_sql(statement: sql.Statement) {
-  with db.Pool = db.new_pool(), Db = test_db.of_scene() {
-    db.transaction(tx => tx.execute(statement))
-  }
-}
 
 test "retracting everything withdraws each of the speaker's passages, at one time" {
   with_interview((ann, bo) => {

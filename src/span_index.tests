@@ -1,4 +1,4 @@
-fn span(start_ms: Ms, end_ms: Ms) -> Span { Span { start_ms, end_ms } }
+import ./samples { span }
 
 test "a span that's covered by two between them isn't contained" {
   index = SpanIndex([span(20, 30), span(10, 20), span(12, 14)])

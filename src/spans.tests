@@ -1,4 +1,4 @@
-fn span(start_ms: Ms, end_ms: Ms) -> Span { Span { start_ms, end_ms } }
+import ./samples { span }
 
 const clip = span(10_000, 20_000)
 

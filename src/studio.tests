@@ -38,9 +38,9 @@ pub fn Person.with_key(self, key: Str) -> Person {
   Person { id: @id, client: @client.with_header("idempotency-key", key) }
 }
 
-// Adds a tape of one minute.
-pub fn add_tape() -> Int {
-  producer().post("/tapes", `{"title":"At the mill","length_ms":60000}`).int_at("id")
+pub fn add_tape(length_ms: Int = 60_000) -> Int {
+  body = json.object().put("title", "At the mill").put("length_ms", length_ms).finish()
+  producer().post("/tapes", body).int_at("id")
 }
 
 // Unlike the server's Span, it can hold times that the server has to refuse.

@@ -1,11 +1,11 @@
 import keys
 import tasks
-import server/db { Db }
 import server/scenarios { becomes_true, checkpoint, start }
 import server/test_db
 import ./database { Migrations }
 import ./interview { pieces, with_one_line, words_of }
 import ./main
+import ./stored { places_holding, rows_in_all_tables, run_sql, stored_words }
 import ./studio {
   add_person, add_tape, log_line, log_lines, producer, said, span_on, test_keys, with_server,
   words_at,
@@ -13,16 +13,6 @@ import ./studio {
 
 with scenarios
 with Keys, keys.KeyChecks = test_keys()
-
-fn stored_words() -> List<Text> {
-  test_db.rows("select words from line order by id").filter_map(columns => columns[0])
-}
-
-fn run_sql(statement: sql.Statement) {
-  with db.Pool = db.new_pool(), Db = test_db.of_scene() {
-    db.transaction(tx => tx.execute(statement))
-  }
-}
 
 test "a withdrawal erases each of the speaker's lines that it touches, and nobody else's" {
   with_server(() => {
@@ -112,20 +102,6 @@ test "withdrawn words aren't left in Postgres's statistics" {
   })
 }
 
-// Searches every table, including any that's added later, and what Postgres has sampled from them.
-fn places_holding(words: Str) -> List<Text> {
-  with db.Pool = db.new_pool(), Db = test_db.of_scene() {
-    db.all<Text>("""
-      select table_name::text from information_schema.tables
-      where (table_schema = current_schema() or table_name like 'pg\\_stats%')
-        and strpos(query_to_xml(
-          format('select t::text from %I.%I t', table_schema, table_name), false, false, ''
-        )::text, {words}) > 0
-      order by 1
-      """)
-  }
-}
-
 type LineNumber = Int where 0 <= it < 3
 type Step = log(LineNumber) | withdraw(LineNumber) | analyze
 type Steps = List<Step> where it.size <= 12
@@ -182,16 +158,14 @@ test "the database refuses to undo a withdrawal" {
     (ann, tape) = (add_person("Ann"), add_tape())
     _ = log_lines(tape, [said(ann, 0, 4000, "gone"), said(ann, 4000, 9000, "kept")])
     _ = ann.withdraw(tape, 0, 4000)
-    with db.Pool = db.new_pool(), Db = test_db.of_scene() {
-      expect db.transaction(tx => tx.execute("delete from withdrawal")) fails
-      expect db.transaction(tx => tx.execute("update withdrawal set end_ms = 1")) fails
-      expect db.transaction(tx => tx.execute("update line set words = 'back' where id = 1")) fails
-      expect db.transaction(tx => tx.execute("""
-        insert into withdrawal (id, tape_id, speaker_id, start_ms, end_ms)
-        values (2, {tape}, {ann.id}, 4000, 5000)
-        """)) fails
-      db.transaction(tx => tx.execute("update line set words = null"))
-    }
+    expect run_sql("delete from withdrawal") fails
+    expect run_sql("update withdrawal set end_ms = 1") fails
+    expect run_sql("update line set words = 'back' where id = 1") fails
+    expect run_sql("""
+      insert into withdrawal (id, tape_id, speaker_id, start_ms, end_ms)
+      values (2, {tape}, {ann.id}, 4000, 5000)
+      """) fails
+    run_sql("update line set words = null")
   })
 }
 
@@ -220,17 +194,6 @@ test "a withdrawal that's sent under ever new keys isn't stored again" {
 
     expect test_db.rows("select count(*) from acted_once") == [["0"]]
   })
-}
-
-fn rows_in_all_tables() -> Int {
-  with db.Pool = db.new_pool(), Db = test_db.of_scene() {
-    row.required(db.one<Int>("""
-      select sum((xpath('//count/text()', query_to_xml(
-        format('select count(*) from %I', table_name), false, false, ''
-      )))[1]::text::int)
-      from information_schema.tables where table_schema = current_schema()
-      """))
-  }
 }
 
 type Second = Int where 0 <= it < 6
@@ -344,12 +307,10 @@ test "speakers withdraw at once, while the producer logs the same words again" {
 test "a speaker who has used up their quota can still withdraw a whole line" {
   with_server(() => {
     (ann, tape) = (add_person("Ann"), add_tape())
-    with db.Pool = db.new_pool(), Db = test_db.of_scene() {
-      db.transaction(tx => tx.execute("""
-        insert into withdrawal (id, tape_id, speaker_id, start_ms, end_ms)
-        select n, {tape}, {ann.id}, n, n + 1 from generate_series(1, 999) n
-        """))
-    }
+    run_sql("""
+      insert into withdrawal (id, tape_id, speaker_id, start_ms, end_ms)
+      select n, {tape}, {ann.id}, n, n + 1 from generate_series(1, 999) n
+      """)
 
     log_line(tape, ann, 5000, 9000, "one more")
     expect ann.withdraw(tape, 5000, 6000).int_at("id") == 1000
