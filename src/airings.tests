@@ -5,6 +5,7 @@ import server/test_db
 import ./database { Migrations }
 import ./interview { with_one_line }
 import ./main
+import ./replies { airing_ids, cut_list_of, items_at, reported_airings, when_withdrawn }
 import ./studio {
   add_episode, add_person, add_tape, arrange, log_clip, log_line, now, play, post_airing, producer,
   test_keys, with_server,
@@ -22,29 +23,24 @@ fn a_week_after_withdrawal(scene: fn(Moment)) {
     (ann, tape) = (add_person("Ann"), add_tape())
     log_line(tape, ann, 10_000, 14_000, "I never liked him.")
     _ = arrange(add_episode(), [play(log_clip(tape, 0, 30_000))])
-    withdrawal = json.parse(ann.withdraw(tape, 10_000, 14_000).body)
+    withdrawn_at = when_withdrawn(ann.withdraw(tape, 10_000, 14_000))
     move_clock(day * 7)
-    scene(withdrawal.at("withdrawn_at").decode<Moment>())
+    scene(withdrawn_at)
   })
 }
 
-// These aren't the server's own types, so they also hold its JSON to the names in README.md.
+// This isn't the server's own type, so it also holds its JSON to the names in README.md.
 data Listed is Json { id: Int, exported_at: Moment, aired_at: Moment }
-data Reported is Json { airing_id: Int, exported_at: Moment, aired_at: Moment, clip_ids: List<Int> }
 
-fn listed() -> List<Listed> {
-  json.decode<Page<Listed>>(producer().get("/airings").body).items
-}
-
-fn reported() -> List<Reported> {
-  json.decode<Page<Reported>>(producer().get("/withdrawals/1/airings").body).items
-}
+fn listed() -> List<Listed> { items_at<Listed>("/airings") }
 
 test "a broadcast that was exported before a withdrawal is reported, though it went out after" {
   a_week_after_withdrawal(withdrawn_at => {
     (exported_at, aired_at) = (withdrawn_at - day * 2, withdrawn_at + day * 2)
     expect post_airing(1, exported_at, aired_at).status() == 201
-    expect reported() == [Reported { airing_id: 1, exported_at, aired_at, clip_ids: [1] }]
+    expect reported_airings("/withdrawals/1")
+        .map(each => (each.airing_id, each.exported_at, each.aired_at, each.clip_ids))
+      == [(1, exported_at, aired_at, [1])]
     expect listed() == [Listed { id: 1, exported_at, aired_at }]
   })
 }
@@ -52,7 +48,7 @@ test "a broadcast that was exported before a withdrawal is reported, though it w
 test "a broadcast that was exported a day after a withdrawal isn't reported" {
   a_week_after_withdrawal(withdrawn_at => {
     expect post_airing(1, withdrawn_at + day, withdrawn_at + day * 2).status() == 201
-    expect reported().is_empty()
+    expect reported_airings("/withdrawals/1").is_empty()
   })
 }
 
@@ -62,7 +58,7 @@ test "the minute of doubt counts back from the export" {
       expect post_airing(1, withdrawn_at + later, withdrawn_at + day * 2).status() == 201
     }
 
-    expect reported().map(each => each.airing_id) == [1]
+    expect airing_ids(reported_airings("/withdrawals/1")) == [1]
   })
 }
 
@@ -72,28 +68,24 @@ test "each broadcast of one export is reported" {
       expect post_airing(1, withdrawn_at - day * 2, aired_at).status() == 201
     }
 
-    expect reported().map(each => each.airing_id) == [2, 1]
+    expect airing_ids(reported_airings("/withdrawals/1")) == [2, 1]
   })
 }
 
-data CutList is Json { exported_at: Moment, cuts: List<json.Tree> }
-
-fn read_cut_list() -> CutList { json.decode<CutList>(producer().get("/drafts/1/cuts").body) }
-
 test "a mix is reported if its cut list was read before the withdrawal, and not if well after" {
   with_one_line((ann, _) => {
-    first = read_cut_list()
-    withdrawal = json.parse(ann.withdraw(1, 10_000, 14_000).body)
-    expect first.exported_at <= withdrawal.at("withdrawn_at").decode<Moment>()
+    first = cut_list_of(1)
+    withdrawn_at = when_withdrawn(ann.withdraw(1, 10_000, 14_000))
+    expect first.exported_at <= withdrawn_at
 
     move_clock(2m)
-    second = read_cut_list()
+    second = cut_list_of(1)
     expect second.cuts.size == 2
     for list in [first, second] {
       expect post_airing(1, list.exported_at, now()).status() == 201
     }
 
-    expect reported().map(each => each.airing_id) == [1]
+    expect airing_ids(reported_airings("/withdrawals/1")) == [1]
   })
 }
 
@@ -128,15 +120,15 @@ test "a mix that has a passage is reported, whenever its cut list was read" (
       },
       () => {
         wait(delay * read_after)
-        read_cut_list()
+        cut_list_of(1)
       },
     )
 
     set_peer("sql", :ok)
     move_clock(day)
     expect post_airing(1, list.exported_at, now()).status() == 201
-    has_passage = list.cuts != read_cut_list().cuts
-    is_reported = producer().get("/withdrawals/2/airings").int_at("items.size") == 1
+    has_passage = list.cuts != cut_list_of(1).cuts
+    is_reported = reported_airings("/withdrawals/2").size == 1
     expect is_reported or not has_passage
   })
 }

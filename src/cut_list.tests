@@ -2,9 +2,10 @@ import keys
 import tasks
 import server/scenarios { TestClient, anonymous }
 import ./interview { with_one_line }
+import ./replies { SentCutList, cut_list_of, range, reported_airings, reported_drafts }
 import ./studio {
-  now, post_airing, Person, Times, add_episode, add_person, add_tape, arrange, log_clip, log_line,
-  narrate, play, producer, test_keys, with_server,
+  Person, add_episode, add_person, add_tape, arrange, log_clip, log_line, narrate, now, play,
+  post_airing, producer, test_keys, with_server,
 }
 
 with scenarios
@@ -23,21 +24,9 @@ fn with_draft(scene: fn(Person)) {
   })
 }
 
-// These aren't the server's own types, so they also hold its JSON to the names in README.md.
-data Sent is Json { draft_id: Int, exported_at: Moment, running_ms: Int, cuts: List<SentCut> }
-data SentCut { item: Int, clip_id: Int, tape_id: Int, at_ms: Int, span: Times, pull: Times }
+fn SentCutList.pulls(self) -> List<Text> { @cuts.map(cut => range(cut.pull)) }
 
-fn ask(draft: Int, query: Str = "", client: TestClient = producer()) -> Sent {
-  sent = json.decode_strict<Sent>(client.get("/drafts/{draft}/cuts{query}").body)
-  expect sent.draft_id == draft
-  sent
-}
-
-fn range(times: Times) -> Text { "{times.start_ms}-{times.end_ms}" }
-
-fn Sent.pulls(self) -> List<Text> { @cuts.map(cut => range(cut.pull)) }
-
-fn Sent.rows(self) -> List<Text> {
+fn SentCutList.rows(self) -> List<Text> {
   @cuts.map(cut => {
     source = "clip {cut.clip_id} of tape {cut.tape_id}"
     "item {cut.item} at {cut.at_ms}: {source}, {range(cut.span)} in {range(cut.pull)}"
@@ -46,7 +35,7 @@ fn Sent.rows(self) -> List<Text> {
 
 test "a cut list has each piece in playing order, with handles of two seconds" {
   with_draft(_ => {
-    sent = ask(1, client: add_person("Eve", "editor").client)
+    sent = cut_list_of(1, client: add_person("Eve", "editor").client)
     expect sent.running_ms == 27_000
     expect sent.rows() == [
       "item 1 at 3000: clip 1 of tape 1, 20000-30000 in 18000-32000",
@@ -59,26 +48,26 @@ test "a cut list has each piece in playing order, with handles of two seconds" {
 test "a handle stops at its own tape's start or end" {
   with_draft(_ => {
     items = [play(log_clip(1, 500, 4000)), play(log_clip(1, 55_000, 59_000))]
-    sent = ask(arrange(1, items), "?handle_ms=10000")
+    sent = cut_list_of(arrange(1, items), "?handle_ms=10000")
     expect sent.pulls() == ["0-14000", "45000-60000"]
     expect sent.cuts.map(cut => cut.at_ms) == [0, 3500] and sent.running_ms == 7500
 
     endings = [2, 1].map(tape => play(log_clip(tape, 28_000, 29_000)))
-    expect ask(arrange(1, endings)).pulls() == ["26000-30000", "26000-31000"]
+    expect cut_list_of(arrange(1, endings)).pulls() == ["26000-30000", "26000-31000"]
   })
 }
 
 test "pulls that overlap aren't merged" {
   with_draft(_ => {
     items = [play(log_clip(1, 40_000, 45_000)), play(log_clip(1, 45_000, 50_000))]
-    expect ask(arrange(1, items)).pulls() == ["38000-47000", "43000-52000"]
+    expect cut_list_of(arrange(1, items)).pulls() == ["38000-47000", "43000-52000"]
   })
 }
 
 test "a clip that's divided has a cut for each piece, and no handle enters the gap" {
   with_draft(ann => {
     expect ann.withdraw(1, 22_000, 25_000).status() == 200
-    sent = ask(1, "?handle_ms=0")
+    sent = cut_list_of(1, "?handle_ms=0")
     expect sent.running_ms == 21_000
     expect sent.rows() == [
       "item 1 at 3000: clip 1 of tape 1, 20000-22000 in 20000-22000",
@@ -87,7 +76,7 @@ test "a clip that's divided has a cut for each piece, and no handle enters the g
       "item 3 at 14000: clip 1 of tape 1, 20000-22000 in 20000-22000",
       "item 3 at 16000: clip 1 of tape 1, 25000-30000 in 25000-30000",
     ]
-    expect ask(1).pulls()
+    expect cut_list_of(1).pulls()
       == ["18000-22000", "25000-32000", "8000-16000", "18000-22000", "25000-32000"]
   })
 }
@@ -95,7 +84,7 @@ test "a clip that's divided has a cut for each piece, and no handle enters the g
 test "a clip with nothing left has no cut" {
   with_draft(ann => {
     expect ann.retract(2, 0, 30_000).status() == 200
-    sent = ask(1, "?handle_ms=500")
+    sent = cut_list_of(1, "?handle_ms=500")
     expect sent.running_ms == 23_000
     expect sent.rows() == [
       "item 1 at 3000: clip 1 of tape 1, 20000-30000 in 19500-30500",
@@ -108,44 +97,47 @@ test "a handle passes over anyone's lines, until they're withdrawn or retracted"
   with_draft(ann => {
     bo = add_person("Bo")
     log_line(1, bo, 18_500, 19_500, "Go on")
-    expect ask(1).pulls()[0] == "18000-32000"
+    expect cut_list_of(1).pulls()[0] == "18000-32000"
 
     // That's outside the clip, so the draft itself loses nothing.
     expect bo.withdraw(1, 18_500, 19_500).status() == 200
-    expect ask(1).pulls()[0] == "19500-32000" and ask(1).running_ms == 27_000
+    expect cut_list_of(1).pulls()[0] == "19500-32000" and cut_list_of(1).running_ms == 27_000
 
     // Her retraction takes nothing from the handle until a line of hers is logged there.
     log_line(1, ann, 40_000, 41_000, "One more thing")
     expect ann.retract(1, 30_000, 60_000).status() == 200
-    expect ask(1).pulls()[0] == "19500-32000"
+    expect cut_list_of(1).pulls()[0] == "19500-32000"
     log_line(1, ann, 30_700, 31_000, "Well")
-    expect ask(1).pulls()[0] == "19500-30700"
+    expect cut_list_of(1).pulls()[0] == "19500-30700"
   })
 }
 
 test "a passage that was only in a handle is in no report, and leaves the next cut list" {
   with_one_line((ann, _) => {
     draft = arrange(1, [play(log_clip(1, 15_000, 25_000))])
-    list = ask(draft)
+    list = cut_list_of(draft)
     expect list.pulls() == ["13000-27000"]
     expect post_airing(draft, list.exported_at, now()).status() == 201
 
     _ = ann.withdraw(1, 10_000, 14_000)
-    report = producer().get("/withdrawals/1/drafts")
-    expect report.int_at("items.size") == 1 and report.int_at("items.0.draft_id") == 1
-    expect producer().get("/withdrawals/1/airings").int_at("items.size") == 0
-    expect ask(draft).pulls() == ["14000-27000"]
+    expect reported_drafts("/withdrawals/1").map(each => each.draft_id) == [1]
+    expect reported_airings("/withdrawals/1").is_empty()
+    expect cut_list_of(draft).pulls() == ["14000-27000"]
   })
 }
 
 test "a cut list that's read during a withdrawal has all of its effect or none" {
   with_draft(ann => {
-    before = ask(1)
-    (withdrawal, during) =
-      simulate(only: [], () => tasks.all(() => ann.withdraw(1, 22_000, 25_000), () => ask(1)))
-    after = ask(1)
+    before = cut_list_of(1)
+    (withdrawal, during) = simulate(
+      only: [],
+      () => tasks.all(() => ann.withdraw(1, 22_000, 25_000), () => cut_list_of(1)),
+    )
+    after = cut_list_of(1)
     expect withdrawal.status() == 200 and after.cuts != before.cuts
-    expect [before, after].any(list => during == Sent { ..list, exported_at: during.exported_at })
+    expect [before, after].any(
+      list => during == SentCutList { ..list, exported_at: during.exported_at }
+    )
   })
 }
 
@@ -174,7 +166,7 @@ test "a day-long draft's 500 cuts come in one reply" {
   with_draft(_ => {
     tape = add_tape(86_400_000)
     items = List.filled_by(500, n => play(log_clip(tape, n * 172_800, (n + 1) * 172_800)))
-    pulls = ask(arrange(1, items)).pulls()
+    pulls = cut_list_of(arrange(1, items)).pulls()
     expect pulls.size == 500 and pulls[0] == "0-174800" and pulls[499] == "86225200-86400000"
   })
 }

@@ -1,7 +1,6 @@
-// The interviews that the scenes about retractions begin with.
-import json { Json }
-import server/db { Page }
-import server/scenarios { TestClient }
+// The interviews that many scenes begin with.
+import json
+import ./replies { range }
 import ./studio {
   Person, Times, add_episode, add_person, add_tape, arrange, log_clip, log_line, log_lines, narrate,
   now, play, post_airing, producer, said, with_server, words_at,
@@ -55,17 +54,5 @@ pub fn running_ms() -> Int { producer().get("/drafts/1").int_at("running_ms") }
 // Returns what the draft's first clip plays.
 pub fn pieces() -> List<Text> {
   shown = producer().get("/drafts/1").json_at("items.0.content.pieces")
-  json.decode<List<Times>>(shown).map(piece => "{piece.start_ms}-{piece.end_ms}")
-}
-
-// This isn't the server's own type, so it also holds its JSON to the names in README.md.
-data Listed is Json { span: Times, retraction_id: Int? }
-
-// Returns each withdrawal in a list, oldest first, as in "0-500" or "0-500 of 1" for a
-// retraction's.
-pub fn withdrawn(client: TestClient = producer(), path: Str = "/withdrawals") -> List<Text> {
-  json.decode<Page<Listed>>(client.get(path).body).items.reversed().map(each => {
-    span = "{each.span.start_ms}-{each.span.end_ms}"
-    if each.retraction_id is some(id) { "{span} of {id}" } else { span }
-  })
+  json.decode<List<Times>>(shown).map(range)
 }

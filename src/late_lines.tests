@@ -1,9 +1,8 @@
 import keys
 import tasks
 import server/scenarios { checkpoint }
-import ./interview {
-  day_ms, pieces, running_ms, tape, with_interview, with_one_line, withdrawn, words_of,
-}
+import ./interview { day_ms, pieces, running_ms, tape, with_interview, with_one_line, words_of }
+import ./replies { withdrawn }
 import ./studio { add_tape, log_line, log_lines, producer, said, test_keys }
 
 with scenarios

@@ -2,8 +2,11 @@
 // is written from SPEC.md and NOTES.md. It edits clips in place, where the server cuts on each
 // read.
 import json { Json }
-import server/db { Page }
 import server/scenarios { kill, move_clock, start }
+import ./replies {
+  ReportedAiring, ReportedDraft, SentCut, SentEpisode, SentWithdrawal, cut_list_of, items_at,
+  reported_airings, reported_drafts,
+}
 import ./studio {
   Person, Times, add_episode, add_person, add_tape, arrange, log_clip, log_lines, narrate,
   nothing_logged, now, play, post_airing, said, producer, test_keys, with_server, words_at,
@@ -91,49 +94,17 @@ data Listed is Json { id: Int, running_ms: Int, orphaned_narration: List<Int> }
 
 data Preview is Json { passages: List<Times>, line_ids: List<Int> }
 
-data ListedWithdrawal is Json {
-  tape_id: Int,
-  speaker_id: Int,
-  span: Times,
-  withdrawn_at: Moment,
-  retraction_id: Int?,
-}
-
-data DraftReport is Json {
-  episode: Named,
-  draft_id: Int,
-  clip_ids: List<Int>,
-  before_ms: Int,
-  after_ms: Int,
-  orphaned_narration: List<Int>,
-  narration_to_review: List<Int>,
-}
-
-data AiringReport is Json {
-  episode: Named,
-  draft_id: Int,
-  airing_id: Int,
-  exported_at: Moment,
-  aired_at: Moment,
-  clip_ids: List<Int>,
-}
-
-data CutList is Json { draft_id: Int, running_ms: Int, cuts: List<ListedCut> }
-data ListedCut { item: Int, clip_id: Int, tape_id: Int, at_ms: Int, span: Times, pull: Times }
-
-fn oldest_first<T: Json + Owned + Copy>(path: Str) -> List<T> {
-  json.decode<Page<T>>(producer().get(path).body).items.reversed()
-}
+fn Episode.sent(self) -> SentEpisode { SentEpisode { id: @id(), title: "The mill" } }
 
 fn ModelDraft.listed(self) -> Listed {
   orphaned_narration = @narration_of(clip => clip.ticks.is_empty())
   Listed { id: @id, running_ms: @running_ms(), orphaned_narration }
 }
 
-fn ModelDraft.report_since(self, before: ModelDraft) -> DraftReport {
+fn ModelDraft.report_since(self, before: ModelDraft) -> ReportedDraft {
   cut = @clips.filter(clip => not before.clips.has(clip))
-  DraftReport {
-    episode: Named { id: @episode.id() },
+  ReportedDraft {
+    episode: @episode.sent(),
     draft_id: @id,
     clip_ids: cut.map(clip => clip.id),
     before_ms: before.running_ms(),
@@ -172,13 +143,13 @@ fn expect_draft(model: ModelDraft) {
 // Its words are "-" once they're erased.
 data ModelLine { id: Int, speaker: Speaker, stretch: Stretch, words: Text }
 
-data ModelWithdrawal { speaker: Speaker, passage: Stretch, at: Moment, drafts: List<DraftReport> }
+data ModelWithdrawal { speaker: Speaker, passage: Stretch, at: Moment, drafts: List<ReportedDraft> }
 
 data ModelRetraction {
   speaker: Speaker,
   stretch: Stretch,
   passages: List<Stretch>,
-  drafts: List<DraftReport>,
+  drafts: List<ReportedDraft>,
 }
 
 // Exported audio is a copy of a draft, which no later withdrawal reaches.
@@ -236,8 +207,7 @@ fn Model.log(edit self, batch: [(Speaker, Stretch)]) {
   }
 
   expect reply.status() == 201
-  listed = json.decode<Page<Named>>(producer().get("/tapes/{tape.id()}/lines").body)
-  ids = listed.items.map(line => line.id).sorted()
+  ids = items_at<Named>("/tapes/{tape.id()}/lines").map(line => line.id).sorted()
   for at, (speaker, stretch) in batch {
     is_retracted = @has_retracted(speaker, stretch)
     id = ids[ids.size - batch.size + at]
@@ -286,8 +256,7 @@ fn Model.arrange(edit self, episode: Episode, cuts: [Stretch]) {
 // broadcast.
 fn Model.export(edit self, pick: Pick) {
   audio = @drafts[position(pick, @drafts.size)]
-  list = json.parse(producer().get("/drafts/{audio.id}/cuts").body)
-  @exports.push(Export { audio, at: list.at("exported_at").decode<Moment>() })
+  @exports.push(Export { audio, at: cut_list_of(audio.id).exported_at })
 }
 
 fn Model.air_export(edit self, pick: Pick) {
@@ -347,7 +316,7 @@ fn Model.take(edit self, speaker: Speaker, passage: Stretch, retraction_id: Int?
   before = copy @drafts
   for edit draft in @drafts { draft.remove(passage) }
 
-  listed = oldest_first<ListedWithdrawal>("/withdrawals")[@withdrawn.size]
+  listed = items_at<SentWithdrawal>("/withdrawals").reversed()[@withdrawn.size]
   expect listed.speaker_id == @people[Int(speaker)].id and listed.tape_id == passage.tape.id()
   expect listed.span == passage.times() and listed.retraction_id == retraction_id
 
@@ -356,8 +325,8 @@ fn Model.take(edit self, speaker: Speaker, passage: Stretch, retraction_id: Int?
   @expect_reports("/withdrawals/{@withdrawn.size}", [passage], drafts)
 }
 
-fn Model.reports_since(self, before: [ModelDraft]) -> List<DraftReport> {
-  var reports = List<DraftReport>()
+fn Model.reports_since(self, before: [ModelDraft]) -> List<ReportedDraft> {
+  var reports = List<ReportedDraft>()
   for at, draft in @drafts {
     if draft != before[at] { reports.push(draft.report_since(before[at])) }
   }
@@ -413,14 +382,14 @@ fn Model.retract(edit self, speaker: Speaker, stretch: Stretch) {
   @retracted.push(ModelRetraction { speaker, stretch, passages, drafts: @reports_since(before) })
 }
 
-fn Model.expect_reports(self, path: Str, passages: [Stretch], drafts: [DraftReport]) {
-  var heard = List<AiringReport>()
+fn Model.expect_reports(self, path: Str, passages: [Stretch], drafts: [ReportedDraft]) {
+  var heard = List<ReportedAiring>()
   for at, broadcast in @aired {
     audio = broadcast.export.audio
     clip_ids = audio.clips_playing(passages)
     if clip_ids.is_empty() { continue }
-    heard.push(AiringReport {
-      episode: Named { id: audio.episode.id() },
+    heard.push(ReportedAiring {
+      episode: audio.episode.sent(),
       draft_id: audio.id,
       airing_id: at + 1,
       exported_at: broadcast.export.at,
@@ -429,8 +398,8 @@ fn Model.expect_reports(self, path: Str, passages: [Stretch], drafts: [DraftRepo
     })
   }
 
-  expect oldest_first<DraftReport>("{path}/drafts") == drafts
-  expect oldest_first<AiringReport>("{path}/airings") == heard
+  expect reported_drafts(path).reversed() == drafts
+  expect reported_airings(path).reversed() == heard
 }
 
 fn Model.words(self, is_chosen: fn(ModelLine) -> Bool) -> List<Text> {
@@ -453,7 +422,7 @@ fn Model.handle(self, tape: Tape, tick: Int, direction: Int) -> Int {
 }
 
 fn Model.expect_cut_list(self, draft: ModelDraft) {
-  var cuts = List<ListedCut>(), at_ms = 0
+  var cuts = List<SentCut>(), at_ms = 0
   for at, clip in draft.clips {
     at_ms += narration_ms
     tape = clip.logged.tape
@@ -467,14 +436,13 @@ fn Model.expect_cut_list(self, draft: ModelDraft) {
       }
 
       item = 2 * at + 1
-      cuts.push(ListedCut { item, clip_id: clip.id, tape_id: tape.id(), at_ms, span, pull })
+      cuts.push(SentCut { item, clip_id: clip.id, tape_id: tape.id(), at_ms, span, pull })
       at_ms += span.end_ms - span.start_ms
     }
   }
 
-  reply = producer().get("/drafts/{draft.id}/cuts?handle_ms={handle_ticks * tick_ms}")
-  expect json.decode<CutList>(reply.body)
-    == CutList { draft_id: draft.id, running_ms: draft.running_ms(), cuts }
+  sent = cut_list_of(draft.id, "?handle_ms={handle_ticks * tick_ms}")
+  expect sent.running_ms == draft.running_ms() and sent.cuts == cuts
 }
 
 fn Model.expect_transcripts_and_drafts(self) {
@@ -505,7 +473,7 @@ fn Model.expect_nothing_retracted_is_left(self) {
 // Nothing that has happened since a withdrawal or a retraction may have changed its report of
 // drafts.
 fn Model.expect_lists(self) {
-  expect oldest_first<ListedWithdrawal>("/withdrawals").size == @withdrawn.size
+  expect items_at<SentWithdrawal>("/withdrawals").size == @withdrawn.size
   for at, each in @withdrawn {
     @expect_reports("/withdrawals/{at + 1}", [each.passage], each.drafts)
   }
@@ -520,7 +488,7 @@ fn Model.expect_lists(self) {
   }
 
   for episode in Episode.all {
-    expect oldest_first<Listed>("/episodes/{episode.id()}/drafts")
+    expect items_at<Listed>("/episodes/{episode.id()}/drafts").reversed()
       == @drafts.filter(draft => draft.episode == episode).map(draft => draft.listed())
   }
 }

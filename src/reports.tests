@@ -2,6 +2,10 @@ import keys
 import tasks
 import server/scenarios { checkpoint, move_clock, set_peer, wait }
 import ./interview { day_ms, with_interview }
+import ./replies {
+  ReportedAiring, ReportedDraft, SentEpisode, airing_ids, reported_airings, reported_drafts,
+  when_withdrawn,
+}
 import ./studio {
   add_episode, add_person, add_tape, arrange, log_clip, log_line, narrate, now, play, post_airing,
   producer, test_keys, with_server,
@@ -9,10 +13,6 @@ import ./studio {
 
 with scenarios
 with Keys, keys.KeyChecks = test_keys()
-
-fn affected_drafts(withdrawal: Int, query: Str = "") -> Page<AffectedDraft> {
-  json.decode<Page<AffectedDraft>>(producer().get("/withdrawals/{withdrawal}/drafts{query}").body)
-}
 
 test "a report has each draft's new running time, and the narration that lost its clip" {
   with_server(() => {
@@ -30,17 +30,15 @@ test "a report has each draft's new running time, and the narration that lost it
     // Neither a later draft nor a later withdrawal changes the report.
     _ = arrange(episode, [play(long)])
     _ = ann.withdraw(tape, 0, 60_000)
-    expect affected_drafts(2).items == [
-      AffectedDraft {
-        episode: Episode { id: episode, title: "The mill" },
+    expect reported_drafts("/withdrawals/2") == [
+      ReportedDraft {
+        episode: SentEpisode { id: episode, title: "The mill" },
         draft_id: draft,
-        effect: format.Flat(Effect {
-          clip_ids: [long, short],
-          before_ms: 47_500,
-          after_ms: 29_000,
-          orphaned_narration: [5],
-          narration_to_review: [4],
-        }),
+        clip_ids: [long, short],
+        before_ms: 47_500,
+        after_ms: 29_000,
+        orphaned_narration: [5],
+        narration_to_review: [4],
       },
     ]
     expect producer().get("/withdrawals/4/drafts").status() == 404
@@ -56,16 +54,12 @@ test "a report passes over drafts that had already lost the passage" {
     _ = ann.withdraw(tape, 0, 4500)
     _ = ann.withdraw(tape, 4500, 9000)
 
-    first = affected_drafts(2, "?limit=1")
-    second = affected_drafts(2, "?limit=1&after={first.next else ""}")
-    expect (first.items + second.items).map(each => each.draft_id) == [4, 1]
-    expect second.next is none
+    first = producer().get("/withdrawals/2/drafts?limit=1")
+    second = producer().get("/withdrawals/2/drafts?limit=1&after={first.text_at("next")}")
+    expect first.int_at("items.size") == 1 and first.int_at("items.0.draft_id") == 4
+    expect second.int_at("items.size") == 1 and second.int_at("items.0.draft_id") == 1
+    expect not second.contains(`"next"`)
   })
-}
-
-fn affected_airings(withdrawal: Int) -> List<Int> {
-  reply = producer().get("/withdrawals/{withdrawal}/airings")
-  json.decode<Page<AffectedAiring>>(reply.body).items.map(each => each.airing_id)
 }
 
 // Broadcasts the draft once every withdrawal so far is surely over. It's exported then too, unless
@@ -88,8 +82,9 @@ test "a report has the broadcasts in which the passage was heard, and no others"
     // The opening half second is in no draft by now, but it did go out the first time.
     _ = ann.withdraw(tape, 0, 500)
     _ = ann.withdraw(tape, 29_999, 30_000)
-    expect [1, 2, 3].map(affected_airings) == [[first], [first], [repeat, first]]
-    expect affected_drafts(2).items.is_empty()
+    expect [1, 2, 3].map(id => airing_ids(reported_airings("/withdrawals/{id}")))
+      == [[first], [first], [repeat, first]]
+    expect reported_drafts("/withdrawals/2").is_empty()
     expect producer().get("/withdrawals/1/airings").text_at("items.0.episode.title") == "The mill"
     expect producer().get("/drafts/{draft}").int_at("running_ms") == 19_999
   })
@@ -99,13 +94,13 @@ test "a broadcast that's recorded after a withdrawal is reported if it came firs
   with_server(() => {
     (ann, tape) = (add_person("Ann"), add_tape())
     log_line(tape, ann, 0, 60_000, "a long answer")
-    withdrawn_at = json.parse(ann.withdraw(tape, 0, 5000).body).at("withdrawn_at").decode<Moment>()
+    withdrawn_at = when_withdrawn(ann.withdraw(tape, 0, 5000))
     draft = arrange(add_episode(), [play(log_clip(tape, 0, 30_000))])
     long_ago = now() - 24h * 365
     last_year = post_airing(draft, long_ago, long_ago).int_at("id")
     tied = post_airing(draft, withdrawn_at, withdrawn_at).int_at("id")
     _ = air(draft)
-    expect affected_airings(1) == [tied, last_year]
+    expect airing_ids(reported_airings("/withdrawals/1")) == [tied, last_year]
 
     expect post_airing(draft, now(), aired_at: now() + 24h).text_at("code") == "in_future"
     expect producer().get("/airings").int_at("items.size") == 3
@@ -129,7 +124,7 @@ fn export_during_withdrawal(database_delay: Duration, after: Duration) -> (Bool,
 
   set_peer("sql", :ok)
   airing = air(draft, exported_at)
-  (running_ms == 30_000, affected_airings(withdrawal) == [airing])
+  (running_ms == 30_000, airing_ids(reported_airings("/withdrawals/{withdrawal}")) == [airing])
 }
 
 test "a broadcast is reported if it was exported while the withdrawal was being saved" {
@@ -159,10 +154,10 @@ test "a broadcast that's exported over a minute after a withdrawal isn't reporte
     (ann, tape) = (add_person("Ann"), add_tape())
     log_line(tape, ann, 0, 60_000, "a long answer")
     draft = arrange(add_episode(), [play(log_clip(tape, 0, 30_000))])
-    withdrawn_at = json.parse(ann.withdraw(tape, 0, 5000).body).at("withdrawn_at").decode<Moment>()
+    withdrawn_at = when_withdrawn(ann.withdraw(tape, 0, 5000))
     move_clock(1h)
     airings = [1m, 1m + 1ms].map(later => air(draft, withdrawn_at + later))
-    expect affected_airings(1) == [airings[0]]
+    expect airing_ids(reported_airings("/withdrawals/1")) == [airings[0]]
   })
 }
 
@@ -178,23 +173,22 @@ test "reports count the withdrawals from all of a draft's tapes, and name only t
     _ = ann.withdraw(tapes[0], 0, 3000)
     _ = ann.withdraw(tapes[1], 3000, 9500)
 
-    reports = [1, 2, 3]
-      .flat_map(withdrawal => affected_drafts(withdrawal).items)
-      .map(each => each.effect.value)
+    reports = [1, 2, 3].flat_map(id => reported_drafts("/withdrawals/{id}"))
     expect reports.map(each => (each.before_ms, each.after_ms))
       == [(22_000, 18_000), (18_000, 15_000), (15_000, 9000)]
     expect reports.map(each => each.clip_ids) == [[clips[1]], [clips[0]], [clips[1]]]
     expect reports.map(each => each.narration_to_review) == [[3], [2], []]
     expect reports.map(each => each.orphaned_narration) == [[], [], [3]]
-    expect [1, 2, 3].map(affected_airings) == [[first], [repeat, first], [repeat, first]]
+    expect [1, 2, 3].map(id => airing_ids(reported_airings("/withdrawals/{id}")))
+      == [[first], [repeat, first], [repeat, first]]
   })
 }
 
 // Returns how many requests the database gets for both of a withdrawal's reports.
-fn cost_of_reports(withdrawal: Int) -> Int {
-  _ = (affected_drafts(withdrawal), affected_airings(withdrawal))  // This prepares the statements.
+fn cost_of_reports(subject: Str) -> Int {
+  _ = (reported_drafts(subject), reported_airings(subject))  // This prepares the statements.
   before = checkpoint().requests
-  _ = (affected_drafts(withdrawal), affected_airings(withdrawal))
+  _ = (reported_drafts(subject), reported_airings(subject))
   checkpoint().requests - before
 }
 
@@ -210,7 +204,7 @@ fn expect_no_more_work_after(steps: [Later]) {
     _ = air(draft)
     _ = ann.withdraw(tape, 0, 5000)
 
-    cost = cost_of_reports(1)
+    cost = cost_of_reports("/withdrawals/1")
     for at, step in steps {
       match step {
         :repeat => _ = air(draft)
@@ -219,7 +213,7 @@ fn expect_no_more_work_after(steps: [Later]) {
       }
     }
 
-    expect cost_of_reports(1) == cost
+    expect cost_of_reports("/withdrawals/1") == cost
   })
 }
 
@@ -236,32 +230,25 @@ test "nothing that's done after a withdrawal makes its reports send more stateme
 
 // ## Retractions
 
-// Returns each draft in a report on one line.
-fn drafts_in(report: Str) -> List<Text> {
-  json.decode<Page<AffectedDraft>>(producer().get(report).body).items.map(each => {
-    effect = each.effect.value
-    "draft {each.draft_id}: {effect.before_ms} to {effect.after_ms}, clips {effect.clip_ids}, "
-      + "orphaned {effect.orphaned_narration}, review {effect.narration_to_review}"
-  })
+fn as_line(entry: ReportedDraft) -> Text {
+  "draft {entry.draft_id}: {entry.before_ms} to {entry.after_ms}, clips {entry.clip_ids}, "
+    + "orphaned {entry.orphaned_narration}, review {entry.narration_to_review}"
 }
 
-// Returns each airing's id, with its clips.
-fn airings_in(report: Str) -> List<(Int, List<Int>)> {
-  page = json.decode<Page<AffectedAiring>>(producer().get(report).body)
-  page.items.map(each => (each.airing_id, each.clip_ids))
-}
+fn id_and_clips(entry: ReportedAiring) -> (Int, List<Int>) { (entry.airing_id, entry.clip_ids) }
 
 const after_everything: Text = "draft 1: 35000 to 18000, clips [1, 2], orphaned [0], review [2]"
 
 test "a retraction's reports have each draft and broadcast once, and each passage has its own" {
   with_interview((ann, bo) => {
     _ = ann.retract(1, 0, day_ms)
-    expect drafts_in("/retractions/1/drafts") == [after_everything]
-    expect airings_in("/retractions/1/airings") == [(1, [1, 2])]
+    expect reported_drafts("/retractions/1").map(as_line) == [after_everything]
+    expect reported_airings("/retractions/1").map(id_and_clips) == [(1, [1, 2])]
 
-    expect drafts_in("/withdrawals/2/drafts")
+    expect reported_drafts("/withdrawals/2").map(as_line)
       == ["draft 1: 24000 to 18000, clips [2], orphaned [], review [2]"]
-    expect [1, 2, 3, 4].map(affected_airings) == [[1], [1], [], []]
+    expect [1, 2, 3, 4].map(id => airing_ids(reported_airings("/withdrawals/{id}")))
+      == [[1], [1], [], []]
 
     editor = add_person("Eve", "editor")
     for report in ["drafts", "airings"] {
@@ -276,7 +263,7 @@ test "a retraction's reports have each draft and broadcast once, and each passag
 test "a retraction of part of two clips leaves their narration for review" {
   with_interview((ann, _) => {
     _ = ann.retract(1, 12_000, 32_000)
-    expect drafts_in("/retractions/1/drafts")
+    expect reported_drafts("/retractions/1").map(as_line)
       == ["draft 1: 35000 to 24500, clips [1, 2], orphaned [], review [0, 2]"]
   })
 }
@@ -291,9 +278,9 @@ test "a retraction's reports leave out what had been withdrawn, and may be empty
     }
 
     _ = ann.retract(1, 0, day_ms)
-    expect drafts_in("/retractions/2/drafts")
+    expect reported_drafts("/retractions/2").map(as_line)
       == ["draft 1: 24500 to 18000, clips [1], orphaned [0], review []"]
-    expect airings_in("/retractions/2/airings") == [(1, [1])]
+    expect reported_airings("/retractions/2").map(id_and_clips) == [(1, [1])]
   })
 }
 
@@ -307,9 +294,9 @@ test "narration that one passage shortens and the next orphans is only orphaned"
     expect producer().delete("/lines/9").status() == 204
 
     _ = ann.retract(1, 60_000, day_ms)
-    expect drafts_in("/withdrawals/3/drafts")
+    expect reported_drafts("/withdrawals/3").map(as_line)
       == ["draft 2: 4996 to 2998, clips [3], orphaned [], review [0]"]
-    expect drafts_in("/retractions/1/drafts")
+    expect reported_drafts("/retractions/1").map(as_line)
       == ["draft 2: 4996 to 1000, clips [3], orphaned [0], review []"]
   })
 }
@@ -318,11 +305,11 @@ test "lines that are logged later have their own reports, and leave the retracti
   with_interview((ann, _) => {
     _ = ann.retract(1, 0, 100_000)
     log_line(1, ann, 38_500, 39_500, "late")
-    expect drafts_in("/retractions/1/drafts") == [after_everything]
-    expect airings_in("/retractions/1/airings") == [(1, [1, 2])]
-    expect drafts_in("/withdrawals/5/drafts")
+    expect reported_drafts("/retractions/1").map(as_line) == [after_everything]
+    expect reported_airings("/retractions/1").map(id_and_clips) == [(1, [1, 2])]
+    expect reported_drafts("/withdrawals/5").map(as_line)
       == ["draft 1: 18000 to 16500, clips [2], orphaned [], review [2]"]
-    expect airings_in("/withdrawals/5/airings") == [(1, [2])]
+    expect reported_airings("/withdrawals/5").map(id_and_clips) == [(1, [2])]
   })
 }
 
@@ -345,9 +332,9 @@ test "a retraction's reports are paged newest first, and pass over clips between
 
 test "the minute of doubt applies to all of a retraction's passages" {
   with_interview((ann, _) => {
-    withdrawn_at = json.parse(ann.retract(1, 0, day_ms).body).at("withdrawn_at").decode<Moment>()
+    withdrawn_at = when_withdrawn(ann.retract(1, 0, day_ms))
     move_clock(1h)
     for later in [1m, 1m + 1ms] { _ = air(1, withdrawn_at + later) }
-    expect airings_in("/retractions/1/airings") == [(2, [1, 2]), (1, [1, 2])]
+    expect reported_airings("/retractions/1").map(id_and_clips) == [(2, [1, 2]), (1, [1, 2])]
   })
 }

@@ -2,7 +2,8 @@ import keys
 import tasks
 import server/scenarios { Reply, anonymous }
 import server/test_db
-import ./interview { day_ms, running_ms, tape, with_interview, with_one_line, withdrawn, words_of }
+import ./interview { day_ms, running_ms, tape, with_interview, with_one_line, words_of }
+import ./replies { withdrawn }
 import ./stored { run_sql }
 import ./studio {
   Person, add_person, add_tape, log_line, nothing_logged, producer, span_on, test_keys,
