@@ -1,14 +1,12 @@
 import keys
-import tasks
-import server/scenarios { checkpoint, move_clock, set_peer, wait }
+import server/scenarios { checkpoint }
 import ./interview { day_ms, with_interview }
 import ./replies {
   ReportedAiring, ReportedDraft, SentEpisode, airing_ids, reported_airings, reported_drafts,
-  when_withdrawn,
 }
 import ./studio {
-  add_episode, add_person, add_tape, arrange, log_clip, log_line, narrate, now, play, post_airing,
-  producer, test_keys, with_server,
+  add_episode, add_person, add_tape, air, arrange, log_clip, log_line, narrate, play, producer,
+  test_keys, with_server,
 }
 
 with scenarios
@@ -62,13 +60,6 @@ test "a report passes over drafts that had already lost the passage" {
   })
 }
 
-// Broadcasts the draft once every withdrawal so far is surely over. It's exported then too, unless
-// a time is given.
-fn air(draft: Int, exported_at: Moment? = none) -> Int {
-  move_clock(2m)
-  post_airing(draft, exported_at else now(), aired_at: now()).int_at("id")
-}
-
 test "a report has the broadcasts in which the passage was heard, and no others" {
   with_server(() => {
     (ann, tape, episode) = (add_person("Ann"), add_tape(), add_episode())
@@ -87,77 +78,6 @@ test "a report has the broadcasts in which the passage was heard, and no others"
     expect reported_drafts("/withdrawals/2").is_empty()
     expect producer().get("/withdrawals/1/airings").text_at("items.0.episode.title") == "The mill"
     expect producer().get("/drafts/{draft}").int_at("running_ms") == 19_999
-  })
-}
-
-test "a broadcast that's recorded after a withdrawal is reported if it came first" {
-  with_server(() => {
-    (ann, tape) = (add_person("Ann"), add_tape())
-    log_line(tape, ann, 0, 60_000, "a long answer")
-    withdrawn_at = when_withdrawn(ann.withdraw(tape, 0, 5000))
-    draft = arrange(add_episode(), [play(log_clip(tape, 0, 30_000))])
-    long_ago = now() - 24h * 365
-    last_year = post_airing(draft, long_ago, long_ago).int_at("id")
-    tied = post_airing(draft, withdrawn_at, withdrawn_at).int_at("id")
-    _ = air(draft)
-    expect airing_ids(reported_airings("/withdrawals/1")) == [tied, last_year]
-
-    expect post_airing(draft, now(), aired_at: now() + 24h).text_at("code") == "in_future"
-    expect producer().get("/airings").int_at("items.size") == 3
-  })
-}
-
-// The draft is exported this long after a withdrawal is sent. Returns whether the export had the
-// passage, and whether its broadcast is reported.
-fn export_during_withdrawal(database_delay: Duration, after: Duration) -> (Bool, Bool) {
-  (ann, tape) = (add_person("Ann"), add_tape())
-  log_line(tape, ann, 0, 60_000, "a long answer")
-  draft = arrange(add_episode(), [play(log_clip(tape, 0, 30_000))])
-  set_peer("sql", :slow(database_delay))
-  (withdrawal, (exported_at, running_ms)) = tasks.all(
-    () => ann.withdraw(tape, 0, 5000).int_at("id"),
-    () => {
-      wait(after)
-      (now(), producer().get("/drafts/{draft}").int_at("running_ms"))
-    },
-  )
-
-  set_peer("sql", :ok)
-  airing = air(draft, exported_at)
-  (running_ms == 30_000, airing_ids(reported_airings("/withdrawals/{withdrawal}")) == [airing])
-}
-
-test "a broadcast is reported if it was exported while the withdrawal was being saved" {
-  with_server(() => {
-    expect export_during_withdrawal(1s, after: 4s) == (true, true)
-  })
-}
-
-// A request waits for the database ten times or more, and gets 504 if that takes 30 s in all.
-type DelayMs = Int where 1 <= it <= 1500
-type Waits = Int where 0 <= it <= 11
-
-test "an export that has the passage is reported, however slow the withdrawal" (
-  delay_ms: DelayMs,
-  waits: Waits,
-) {
-  set_time_limit(5m)
-  with_server(() => {
-    delay = Duration.from_ms(delay_ms)
-    (has_passage, is_reported) = export_during_withdrawal(delay, after: delay * waits)
-    expect is_reported or not has_passage
-  })
-}
-
-test "a broadcast that's exported over a minute after a withdrawal isn't reported" {
-  with_server(() => {
-    (ann, tape) = (add_person("Ann"), add_tape())
-    log_line(tape, ann, 0, 60_000, "a long answer")
-    draft = arrange(add_episode(), [play(log_clip(tape, 0, 30_000))])
-    withdrawn_at = when_withdrawn(ann.withdraw(tape, 0, 5000))
-    move_clock(1h)
-    airings = [1m, 1m + 1ms].map(later => air(draft, withdrawn_at + later))
-    expect airing_ids(reported_airings("/withdrawals/1")) == [airings[0]]
   })
 }
 
@@ -327,14 +247,5 @@ test "a retraction's reports are paged newest first, and pass over clips between
       expect second.int_at("items.0.{id}") == 1 and second.int_at("items.size") == 1
       expect not second.contains(`"next"`)
     }
-  })
-}
-
-test "the minute of doubt applies to all of a retraction's passages" {
-  with_interview((ann, _) => {
-    withdrawn_at = when_withdrawn(ann.retract(1, 0, day_ms))
-    move_clock(1h)
-    for later in [1m, 1m + 1ms] { _ = air(1, withdrawn_at + later) }
-    expect reported_airings("/retractions/1").map(id_and_clips) == [(2, [1, 2]), (1, [1, 2])]
   })
 }

@@ -2,7 +2,7 @@
 import json { Json }
 import keys { FakeKeys }
 import server/db { Schema }
-import server/scenarios { Reply, TestClient, as_user, checkpoint }
+import server/scenarios { Reply, TestClient, as_user, checkpoint, move_clock }
 import server/test_db
 import ./database
 import ./main
@@ -125,4 +125,11 @@ pub fn now() -> Moment { Moment.from_ms(checkpoint().at) }
 pub fn post_airing(draft: Int, exported_at: Moment, aired_at: Moment) -> Reply {
   body = json.object().put("exported_at", exported_at).put("aired_at", aired_at).finish()
   producer().post("/drafts/{draft}/airings", body)
+}
+
+// Broadcasts the draft once every withdrawal so far is surely over. It's exported then too, unless
+// a time is given.
+pub fn air(draft: Int, exported_at: Moment? = none) -> Int {
+  move_clock(2m)
+  post_airing(draft, exported_at else now(), aired_at: now()).int_at("id")
 }
