@@ -56,3 +56,5 @@ pub fn pieces() -> List<Text> {
   shown = producer().get("/drafts/1").json_at("items.0.content.pieces")
   json.decode<List<Times>>(shown).map(range)
 }
+
+pub fn retraction_count() -> Int { producer().get("/retractions").int_at("items.size") }

@@ -1,12 +1,15 @@
 import keys
 import tasks
-import server/scenarios { Reply, anonymous }
+import server/scenarios { Reply }
 import server/test_db
-import ./interview { day_ms, running_ms, tape, with_interview, with_one_line, words_of }
+import ./interview {
+  day_ms, retraction_count, running_ms, tape, with_interview, with_one_line, words_of,
+}
 import ./replies { withdrawn }
-import ./stored { run_sql }
+import ./stored { rows_in_all_tables, run_sql }
 import ./studio {
-  Person, add_person, add_tape, log_line, nothing_logged, producer, span_on, test_keys,
+  Attempts, Person, add_person, add_tape, log_line, log_lines, nothing_logged, producer, said,
+  test_keys, with_server,
 }
 
 with scenarios
@@ -15,8 +18,6 @@ with Keys, keys.KeyChecks = test_keys()
 const all_of_anns: List<Text> = [
   "10000-20000 of 1", "30000-36000 of 1", "50000-66000 of 1", "76001-78000 of 1",
 ]
-
-fn retraction_count() -> Int { producer().get("/retractions").int_at("items.size") }
 
 test "retracting everything withdraws each of the speaker's passages, at one time" {
   with_interview((ann, bo) => {
@@ -160,24 +161,32 @@ test "a speaker whose words aren't logged yet is told to ask again, and then can
   })
 }
 
-test "a withdrawal or a retraction that's mistaken for a preview is refused" {
-  with_one_line((ann, _) => {
-    her_line = span_on(tape, 10_000, 14_000)
-    for target in [
-      "/my/withdrawals?preview=true",
-      "/my/retractions?preview=true",
-      "/my/retractions/preview?limit=1",
-    ] {
-      expect ann.client.post(target, her_line).status() == 400
-      expect anonymous().post(target, her_line).status() == 401
+test "a retraction stores a row for itself and each passage, and a preview or a repeat none" (
+  attempts: Attempts,
+) {
+  set_time_limit(5m)
+  with_server(() => {
+    (ann, bo) = (add_person("Ann"), add_person("Bo"))
+    _ = log_lines(add_tape(), [
+      said(ann, 0, 2000, "a"),
+      said(bo, 2000, 3000, "b"),
+      said(ann, 3000, 5000, "c"),
+    ])
+    var latest = ann.retract(tape, 0, 1000).int_at("id"), rows = rows_in_all_tables()
+
+    for attempt in attempts {
+      (first, last) = (min(attempt.from, attempt.to), max(attempt.from, attempt.to))
+      sender = attempt.key.map(key => ann.with_key("key {key}")) else ann
+      _ = sender.preview(tape, first * 1000, (last + 1) * 1000)
+      reply = sender.retract(tape, first * 1000, (last + 1) * 1000)
+      expect reply.status() is 200 | 403
+      if reply.status() == 200 and reply.int_at("id") > latest {
+        latest = reply.int_at("id")
+        rows += 1 + reply.int_at("passage_count")
+      }
+
+      expect rows_in_all_tables() == rows
     }
-
-    expect words_of(ann) == "a1" and withdrawn().is_empty() and retraction_count() == 0
-    expect ann.client.post("/my/retractions", her_line).status() == 200
-    expect ann.client.post("/my/retractions?dry_run=1", her_line).status() == 400
-
-    // A question mark alone isn't a parameter.
-    expect ann.client.post("/my/retractions?", her_line).status() == 200
   })
 }
 

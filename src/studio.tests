@@ -133,3 +133,8 @@ pub fn air(draft: Int, exported_at: Moment? = none) -> Int {
   move_clock(2m)
   post_airing(draft, exported_at else now(), aired_at: now()).int_at("id")
 }
+
+// A generated request for some of a tape's first six seconds, perhaps under an idempotency key.
+pub data Attempt { from: Second, to: Second, key: Second? }
+pub type Second = Int where 0 <= it < 6
+pub type Attempts = List<Attempt> where it.size <= 12

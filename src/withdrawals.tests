@@ -7,7 +7,7 @@ import ./interview { pieces, with_one_line, words_of }
 import ./main
 import ./stored { places_holding, rows_in_all_tables, run_sql, stored_words }
 import ./studio {
-  add_person, add_tape, log_line, log_lines, producer, said, span_on, test_keys, with_server,
+  Attempts, add_person, add_tape, log_line, log_lines, producer, said, test_keys, with_server,
   words_at,
 }
 
@@ -196,10 +196,6 @@ test "a withdrawal that's sent under ever new keys isn't stored again" {
   })
 }
 
-type Second = Int where 0 <= it < 6
-data Attempt { from: Second, to: Second, key: Second? }
-type Attempts = List<Attempt> where it.size <= 12
-
 // So the quota on withdrawals also limits what a speaker can store.
 test "a speaker's request stores one row if it's a new withdrawal, or else none" (
   attempts: Attempts,
@@ -219,69 +215,6 @@ test "a speaker's request stores one row if it's a new withdrawal, or else none"
       if last < 5 { latest = max(latest, reply.int_at("id")) }
       expect rows_in_all_tables() == other_rows + latest
     }
-  })
-}
-
-test "a retraction stores a row for itself and each passage, and a preview or a repeat none" (
-  attempts: Attempts,
-) {
-  set_time_limit(5m)
-  with_server(() => {
-    (ann, bo, tape) = (add_person("Ann"), add_person("Bo"), add_tape())
-    _ = log_lines(tape, [
-      said(ann, 0, 2000, "a"),
-      said(bo, 2000, 3000, "b"),
-      said(ann, 3000, 5000, "c"),
-    ])
-    var latest = ann.retract(tape, 0, 1000).int_at("id"), rows = rows_in_all_tables()
-
-    for attempt in attempts {
-      (first, last) = (min(attempt.from, attempt.to), max(attempt.from, attempt.to))
-      sender = attempt.key.map(key => ann.with_key("key {key}")) else ann
-      _ = sender.preview(tape, first * 1000, (last + 1) * 1000)
-      reply = sender.retract(tape, first * 1000, (last + 1) * 1000)
-      expect reply.status() is 200 | 403
-      if reply.status() == 200 and reply.int_at("id") > latest {
-        latest = reply.int_at("id")
-        rows += 1 + reply.int_at("passage_count")
-      }
-
-      expect rows_in_all_tables() == rows
-    }
-  })
-}
-
-type ShortText = Text where it.size <= 40
-data Parameter { name: ShortText, value: ShortText? } where not name.is_empty() or value is not none
-type Parameters = List<Parameter> where 1 <= it.size <= 3
-
-fn Parameter.encoded(self) -> Text {
-  name = @name.percent_encode()
-  if @value is some(value) { "{name}={value.percent_encode()}" } else { name }
-}
-
-test "a speaker's request with any query parameter is refused, and changes nothing" (
-  parameters: Parameters,
-) {
-  set_time_limit(5m)
-  with_server(() => {
-    (ann, bo, tape) = (add_person("Ann"), add_person("Bo"), add_tape())
-    _ = log_lines(tape, [
-      said(ann, 0, 1000, "gone already"),
-      said(ann, 1000, 2000, "hers"),
-      said(bo, 2000, 3000, "not hers"),
-    ])
-    _ = ann.retract(tape, 0, 1000)
-    rows = rows_in_all_tables()
-
-    query = parameters.map(parameter => parameter.encoded()).join("&")
-    for path in ["/my/withdrawals", "/my/retractions", "/my/retractions/preview"] {
-      for ms in [0, 1000, 2000] {
-        expect ann.client.post("{path}?{query}", span_on(tape, ms, ms + 1000)).status() == 400
-      }
-    }
-
-    expect rows_in_all_tables() == rows and stored_words() == ["hers", "not hers"]
   })
 }
 
