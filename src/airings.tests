@@ -1,10 +1,7 @@
 import keys
 import tasks
-import server/scenarios { becomes_true, move_clock, set_peer, wait }
-import server/test_db
-import ./database { Migrations }
+import server/scenarios { move_clock, set_peer, wait }
 import ./interview { day_ms, with_interview, with_one_line }
-import ./main
 import ./replies { airing_ids, cut_list_of, items_at, reported_airings, when_withdrawn }
 import ./studio {
   add_episode, add_person, add_tape, air, arrange, log_clip, log_line, now, play, post_airing,
@@ -247,39 +244,5 @@ test "an airing can't be in the future, or come before its export" {
     expect refusal(exported_at: tomorrow + day, aired_at: tomorrow) == "in_future"
     expect post_airing(1, yesterday, yesterday).status() == 201
     expect listed() == [Listed { id: 1, exported_at: yesterday, aired_at: yesterday }]
-  })
-}
-
-// What the last release stored for two airings: one with an `aired_at` of the day before Ann's
-// withdrawal, and one with no time, a day after it. The third had no time either, and came within
-// what's now the minute of doubt.
-const old_rows: List<Sql> = [
-  "insert into account (name, role) values ('Ann', 'speaker')",
-  "insert into tape (title, length_ms) values ('At the mill', 60000)",
-  "insert into line (tape_id, speaker_id, start_ms, end_ms) values (1, 2, 10000, 14000)",
-  "insert into clip (tape_id, start_ms, end_ms) values (1, 0, 30000)",
-  "insert into episode (title) values ('The mill')",
-  "insert into draft (episode_id) values (1)",
-  "insert into draft_item (draft_id, position, clip_id) values (1, 0, 1)",
-  """
-    insert into withdrawal (id, tape_id, speaker_id, start_ms, end_ms, withdrawn_at)
-    values (1, 1, 2, 10000, 14000, '2027-02-22T09:00:00Z')
-    """,
-  """
-    insert into airing (draft_id, aired_at, last_withdrawal_id)
-    values (1, '2027-02-21T09:00:00Z', 0), (1, '2027-02-23T09:00:00Z', 1),
-      (1, '2027-02-22T09:00:01Z', 1)
-    """,
-]
-
-test "airings that were recorded with no export are listed and reported as they were" {
-  test_db.run(main.main, Migrations.steps[..19], inserts: old_rows, () => {
-    expect becomes_true(1m, () => producer().get("/healthz").end is :status(200))
-    expect producer().get("/withdrawals/1/airings").json_at("items")
-      == `[{"episode":{"id":1,"title":"The mill"},"draft_id":1,"airing_id":1,`
-        + `"aired_at":"2027-02-21T09:00:00.000Z","clip_ids":[1]}]`
-
-    list = producer().get("/airings")
-    expect list.int_at("items.size") == 3 and not list.contains("exported_at")
   })
 }

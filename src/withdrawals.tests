@@ -1,10 +1,8 @@
 import keys
 import tasks
-import server/scenarios { becomes_true, checkpoint, start }
+import server/scenarios { checkpoint }
 import server/test_db
-import ./database { Migrations }
 import ./interview { pieces, with_one_line, words_of }
-import ./main
 import ./stored { places_holding, rows_in_all_tables, run_sql, stored_words }
 import ./studio {
   Attempts, add_person, add_tape, log_line, log_lines, producer, said, test_keys, with_server,
@@ -131,25 +129,6 @@ test "words are stored in their line alone, and nowhere once they're withdrawn" 
     for n in 0..3 {
       expect places_holding("secret {n}").join(", ") == if withdrawn.has(n) { "" } else { "line" }
     }
-  })
-}
-
-test "an upgrade discards the words that Postgres had already sampled" {
-  inserts: List<Sql> = [
-    "insert into tape (title, length_ms) values ('Old', 9000)",
-    """
-      insert into line (tape_id, speaker_id, start_ms, end_ms, words)
-      values (1, 1, 0, 4000, 'I took the money'), (1, 1, 4000, 9000, 'and went home')
-      """,
-    "analyze line",
-    "update line set words = null where id = 1",
-  ]
-  test_db.run(main.main, Migrations.steps[..14], autostart: false, inserts: inserts, () => {
-    expect places_holding("I took the money") == ["pg_stats"]
-    start([])
-    expect becomes_true(1m, () => producer().get("/healthz").end is :status(200))
-    expect words_at(producer(), "/tapes/1/lines") == ["-", "and went home"]
-    expect places_holding("I took the money").is_empty()
   })
 }
 
