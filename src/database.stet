@@ -1,7 +1,10 @@
-// The tables. Every statement in the program is checked against them.
+// The migrations that build the database, oldest first. Every statement in the program is checked
+// against them. To see which rules the database enforces today, read rules_in_force.stet.
 import server/db
 import server/db_rules
 import server/idempotency_sql
+import ./dropped_rules
+import ./rules_in_force
 
 pub type Migrations {}
 
@@ -57,33 +60,11 @@ pub Migrations is db.Schema {
         create index withdrawal_by_speaker on withdrawal (speaker_id, id)
         """,
     ),
-    db_rules.on_update("withdrawal_never_changes", "withdrawal", "false"),
-    db_rules.on_delete("withdrawal_is_final", "withdrawal", "false"),
-
-    // Between them, these three keep a speaker's words out of the passages that they've withdrawn.
-    // Each is dropped below, and added again under another name.
-    db_rules.on_update("line_is_only_erased", "line", "new.words is null"),
-    db_rules.on_insert(
-      "withdrawal_erases_its_words",
-      "withdrawal",
-      """
-        not exists (
-          select 1 from line
-          where tape_id = new.tape_id and speaker_id = new.speaker_id
-            and start_ms < new.end_ms and new.start_ms < end_ms and words is not null)
-        """,
-    ),
-    db_rules.on_insert(
-      "withdrawn_words_stay_out",
-      "line",
-      """
-        not exists (
-          select 1 from withdrawal
-          where tape_id = new.tape_id and speaker_id = new.speaker_id
-            and start_ms < new.end_ms and new.start_ms < end_ms)
-        """,
-      message: "A line is in a passage that its speaker has withdrawn.",
-    ),
+    rules_in_force.withdrawal_never_changes,
+    rules_in_force.withdrawal_is_final,
+    dropped_rules.line_is_only_erased,
+    dropped_rules.withdrawal_erases_its_words,
+    dropped_rules.withdrawn_words_stay_out,
     db.step(
       "create_clip",
       """
@@ -141,17 +122,8 @@ pub Migrations is db.Schema {
       "keep_words_out_of_statistics",
       "alter table line alter words type text; alter table line alter words set statistics 0",
     ),
-    db_rules.on_update("line_can_only_be_erased", "line", "new.words is null"),
-    db_rules.on_insert(
-      "withdrawal_leaves_no_words",
-      "withdrawal",
-      """
-        not exists (
-          select 1 from line
-          where tape_id = new.tape_id and speaker_id = new.speaker_id
-            and start_ms < new.end_ms and new.start_ms < end_ms and words is not null)
-        """,
-    ),
+    rules_in_force.line_can_only_be_erased,
+    dropped_rules.withdrawal_leaves_no_words,
 
     // It's null for the airings that were recorded before this step.
     db.step(
@@ -178,62 +150,15 @@ pub Migrations is db.Schema {
           where retraction_id is not null
         """,
     ),
-    db_rules.on_update("retraction_never_changes", "retraction", "false"),
-    db_rules.on_delete("retraction_is_final", "retraction", "false"),
+    rules_in_force.retraction_never_changes,
+    rules_in_force.retraction_is_final,
+    rules_in_force.retraction_leaves_no_words,
+    rules_in_force.retracted_words_stay_out,
 
-    // With line_can_only_be_erased, these keep a speaker's words out of what they've retracted.
-    db_rules.on_insert(
-      "retraction_leaves_no_words",
-      "retraction",
-      """
-        not exists (
-          select 1 from line
-          where tape_id = new.tape_id and speaker_id = new.speaker_id
-            and start_ms < new.end_ms and new.start_ms < end_ms and words is not null)
-        """,
-    ),
-    db_rules.on_insert(
-      "retracted_words_stay_out",
-      "line",
-      """
-        new.words is null or not exists (
-          select 1 from retraction
-          where tape_id = new.tape_id and speaker_id = new.speaker_id
-            and start_ms < new.end_ms and new.start_ms < end_ms)
-        """,
-      message: "A line is in a stretch that its speaker has retracted.",
-    ),
-
-    // The rules above leave no words in a retraction, so a withdrawal inside one needs no search of
-    // the lines. With a search for each of 10,000 passages, the commit took half a minute.
-    db_rules.on_insert(
-      "withdrawal_has_no_words",
-      "withdrawal",
-      """
-        exists (
-          select 1 from retraction
-          where tape_id = new.tape_id and speaker_id = new.speaker_id
-            and start_ms <= new.start_ms and new.end_ms <= end_ms)
-        or not exists (
-          select 1 from line
-          where tape_id = new.tape_id and speaker_id = new.speaker_id
-            and start_ms < new.end_ms and new.start_ms < end_ms and words is not null)
-        """,
-    ),
+    rules_in_force.withdrawal_has_no_words,
     db_rules.drop("withdrawal_leaves_no_words"),
 
-    // A line that's logged over a retraction has no words, and is withdrawn in the same commit.
-    db_rules.on_insert(
-      "no_words_over_a_withdrawal",
-      "line",
-      """
-        new.words is null or not exists (
-          select 1 from withdrawal
-          where tape_id = new.tape_id and speaker_id = new.speaker_id
-            and start_ms < new.end_ms and new.start_ms < end_ms)
-        """,
-      message: "A line is in a passage that its speaker has withdrawn.",
-    ),
+    rules_in_force.no_words_over_a_withdrawal,
     db_rules.drop("withdrawn_words_stay_out"),
   ]
 }

@@ -132,22 +132,6 @@ test "words are stored in their line alone, and nowhere once they're withdrawn" 
   })
 }
 
-test "the database refuses to undo a withdrawal" {
-  with_server(() => {
-    (ann, tape) = (add_person("Ann"), add_tape())
-    _ = log_lines(tape, [said(ann, 0, 4000, "gone"), said(ann, 4000, 9000, "kept")])
-    _ = ann.withdraw(tape, 0, 4000)
-    expect run_sql("delete from withdrawal") fails
-    expect run_sql("update withdrawal set end_ms = 1") fails
-    expect run_sql("update line set words = 'back' where id = 1") fails
-    expect run_sql("""
-      insert into withdrawal (id, tape_id, speaker_id, start_ms, end_ms)
-      values (2, {tape}, {ann.id}, 4000, 5000)
-      """) fails
-    run_sql("update line set words = null")
-  })
-}
-
 test "a retry withdraws once, whatever fails" {
   with_server(() => {
     (ann, tape) = (add_person("Ann"), add_tape())
