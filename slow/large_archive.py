@@ -10,37 +10,27 @@ import time
 from pathlib import Path
 
 sys.path.append(str(Path(__file__).parent.parent / "test"))
-from studio import DAY_MS, call, prompt_pages, run, span
+from server import prompt_pages, run
+from studio import add_draft, add_episode, add_speaker, add_tape, end_to_end, in_turn, log_clips, retract, spaced
 
 CHANCE = random.Random(1)
 
 
-def add(path, **body):
-    return call(path, body)["id"]
-
-
-def add_tape(clips, each_ms):
-    tape = add("/tapes", title="An interview", length_ms=clips * each_ms)
-    return tape, [add(f"/tapes/{tape}/clips", span=span(n * each_ms, each_ms)) for n in range(clips)]
-
-
-def add_drafts(count, clips, size):
-    episode = add("/episodes", title="An episode")
-    items = [{"type": "clip", "clip_id": id} for id in clips]
-    return [add(f"/episodes/{episode}/drafts", items=CHANCE.sample(items, size)) for _ in range(count)]
+def add_shuffled_drafts(count, clips, size):
+    episode = add_episode()
+    return [add_draft(episode, CHANCE.sample(clips, size)) for _ in range(count)]
 
 
 def scene():
     for _ in range(300):
-        add_drafts(10, [clip for _ in range(5) for clip in add_tape(30, 10_000)[1]], 100)
+        tapes = [add_tape(length_ms=300_000) for _ in range(5)]
+        clips = [clip for tape in tapes for clip in log_clips(tape, end_to_end(30, length_ms=10_000))]
+        add_shuffled_drafts(10, clips, 100)
 
-    ann, bo = (add("/accounts", name=name, role="speaker") for name in ["Ann", "Bo"])
-    tape, clips = add_tape(500, 8640)
-    lines = [{"speaker_id": [ann, bo][n % 2], "span": span(n * 4320, 4000), "words": "Well"} for n in range(1000)]
-    assert "status" not in call(f"/tapes/{tape}/lines", {"lines": lines})
-    drafts = add_drafts(500, clips, 500)
-    token = call(f"/accounts/{ann}/token", {})["token"]
-    assert call("/my/retractions", {"tape_id": tape, "span": span(0, DAY_MS)}, token)["id"] == 1
+    ann, bo = add_speaker(), add_speaker()
+    tape = add_tape(in_turn([ann, bo], spaced(1000, every_ms=4320, length_ms=4000)), length_ms=4_320_000)
+    drafts = add_shuffled_drafts(500, log_clips(tape, end_to_end(500, length_ms=8640)), 500)
+    assert retract(ann, tape)["id"] == 1
 
     for idle_s in [0, 80]:  # Postgres updates its statistics while it's idle.
         time.sleep(idle_s)

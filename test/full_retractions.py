@@ -2,42 +2,21 @@
 """Retracts whole tapes of 20,000 lines, on two copies of the built server."""
 from concurrent.futures import ThreadPoolExecutor
 
-from studio import DAY_MS, air, call, run, span, timed
+from server import call, run, timed
+from studio import (DAY_MS, add_aired_draft, add_episode, add_speaker, add_tape, end_to_end, in_turn, log_clips,
+                    log_lines, retract, said, spaced, span, withdraw)
 
 LINES = 20_000
 LINE_MS = DAY_MS // LINES
+SPANS = spaced(LINES, every_ms=LINE_MS, length_ms=4000)
 
 
-def add_speaker():
-    id = call("/accounts", {"name": "Someone", "role": "speaker"})["id"]
-    return {"id": id, "token": call(f"/accounts/{id}/token", {})["token"]}
-
-
-def line(speaker, n):
-    return {"speaker_id": speaker["id"], "span": span(n * LINE_MS, 4000), "words": "word " * 10}
-
-
-def add_tape(lines):
-    tape = call("/tapes", {"title": "A whole day", "length_ms": DAY_MS})["id"]
-    for first in range(0, len(lines), 1000):
-        assert "status" not in call(f"/tapes/{tape}/lines", {"lines": lines[first:first + 1000]})
-    return tape
-
-
-def add_draft(tape, clips=1, copies=1):
-    """Adds and airs drafts of the whole tape, in this many clips. Returns the last."""
-    each_ms = DAY_MS // clips
-    ids = [call(f"/tapes/{tape}/clips", {"span": span(n * each_ms, each_ms)})["id"] for n in range(clips)]
-    episode = call("/episodes", {"title": "All of it"})["id"]
-    items = [{"type": "clip", "clip_id": id} for id in ids]
-    for _ in range(copies):
-        draft = call(f"/episodes/{episode}/drafts", {"items": items})["id"]
-        air(draft)
-    return draft
-
-
-def retract(speaker, tape, end_ms=DAY_MS):
-    return call("/my/retractions", {"tape_id": tape, "span": span(0, end_ms)}, speaker["token"])
+def air_whole_tape(tape, clip_count=1, draft_count=1):
+    """Returns the last of the drafts."""
+    clips = log_clips(tape, end_to_end(clip_count, length_ms=DAY_MS // clip_count))
+    episode = add_episode()
+    drafts = [add_aired_draft(episode, clips) for _ in range(draft_count)]
+    return drafts[-1]
 
 
 def report(retraction, kind):
@@ -46,11 +25,11 @@ def report(retraction, kind):
 
 def taking_turns():
     ann, bo = add_speaker(), add_speaker()
-    tape = add_tape([line([ann, bo][n % 2], n) for n in range(LINES)])
-    draft = add_draft(tape)
+    tape = add_tape(in_turn([ann, bo], SPANS))
+    draft = air_whole_tape(tape)
     everything = {"tape_id": tape, "span": span(0, DAY_MS)}
-    preview = timed("preview", lambda: call("/my/retractions/preview", everything, ann["token"]))
-    assert preview["passages"] == [span(n * LINE_MS, 4000) for n in range(0, LINES, 2)]
+    preview = timed("preview", lambda: call("/my/retractions/preview", everything, ann.token))
+    assert preview["passages"] == SPANS[::2]
     assert len(preview["line_ids"]) == 10_000
 
     retraction = timed("retract every other line", lambda: retract(ann, tape))
@@ -65,19 +44,16 @@ def taking_turns():
 def talked_over():
     """Bo talks all day, so each of Ann's lines is a passage. Others withdraw all the while."""
     ann, bo, others = add_speaker(), add_speaker(), [add_speaker() for _ in range(4)]
-    all_day = {**line(bo, 0), "span": span(0, DAY_MS)}
-    tape = add_tape([all_day] + [line(ann, n) for n in range(LINES - 1)])
-    draft = add_draft(tape, clips=500, copies=20)
-    elsewhere = add_tape([line(each, n) for n, each in enumerate(others)])
+    tape = add_tape([said(bo, span(0, DAY_MS))] + in_turn([ann], SPANS[:-1]))
+    draft = air_whole_tape(tape, clip_count=500, draft_count=20)
+    elsewhere = add_tape(in_turn(others, SPANS[:len(others)]))
 
     with ThreadPoolExecutor() as pool:
         retracting = pool.submit(timed, "retract 19,999 passages", lambda: retract(ann, tape))
 
         def keep_withdrawing(n):
-            for ms in range(1000):
-                passage = {"tape_id": elsewhere, "span": span(n * LINE_MS + ms, 1)}
-                reply = call("/my/withdrawals", passage, others[n]["token"], copy=1)
-                assert "status" not in reply, reply
+            for ms in range(n * LINE_MS, n * LINE_MS + 1000):
+                withdraw(others[n], elsewhere, span(ms, ms + 1), copy=1)
                 if retracting.done():
                     return
 
@@ -98,14 +74,15 @@ def talked_over():
 def logged_late():
     """Two speakers each retract ever more of a tape, and the last batch meets all 200 retractions."""
     speakers = [add_speaker(), add_speaker()]
-    lines = [line(speakers[n % 2], n) for n in range(LINES)]
+    lines = in_turn(speakers, SPANS)
     tape = add_tape(lines[1000:])
-    draft = add_draft(tape)
+    draft = air_whole_tape(tape)
+    stretches = [span(0, DAY_MS - 99 + n) for n in range(100)]
     for speaker in speakers:
-        made = timed("retract 100 times", lambda: [retract(speaker, tape, DAY_MS - 99 + n) for n in range(100)])
+        made = timed("retract 100 times", lambda: [retract(speaker, tape, stretch) for stretch in stretches])
         assert [each["passage_count"] for each in made] == [9500] + [0] * 99
 
-    timed("log over them", lambda: call(f"/tapes/{tape}/lines", {"lines": lines[:1000]}))
+    timed("log over them", lambda: log_lines(tape, lines[:1000]))
     assert {each["words"] for each in call(f"/tapes/{tape}/lines")["items"]} == {None}
     assert call(f"/drafts/{draft}")["running_ms"] == 0
     newest = call("/withdrawals")["items"][0]
@@ -115,11 +92,11 @@ def logged_late():
 def logged_again():
     """A full batch runs on past lines that a retraction has already withdrawn."""
     ann, bo = add_speaker(), add_speaker()
-    tape = add_tape([{**line(bo, 0), "span": span(0, DAY_MS)}] + [line(ann, n) for n in range(LINES - 1001)])
+    tape = add_tape([said(bo, span(0, DAY_MS))] + in_turn([ann], SPANS[:-1001]))
     assert retract(ann, tape)["passage_count"] == LINES - 1001
 
-    longer = [{**line(ann, n), "span": span(n * LINE_MS, 4100)} for n in range(1000)]
-    assert timed("log them again", lambda: call(f"/tapes/{tape}/lines", {"lines": longer})) == {"lines_on_tape": LINES}
+    longer = in_turn([ann], spaced(1000, every_ms=LINE_MS, length_ms=4100))
+    assert timed("log them again", lambda: log_lines(tape, longer)) == {"lines_on_tape": LINES}
     assert [each["span"] for each in call("/withdrawals")["items"]] == [each["span"] for each in reversed(longer[900:])]
 
 

@@ -3,7 +3,8 @@
 from bisect import bisect_left
 from functools import cache
 
-from studio import DAY_MS, air, call, psql, run, span, timed
+from server import call, psql, run, timed
+from studio import DAY_MS, add_aired_draft, add_episode, add_speaker, add_tape, log_clip, log_lines, said, span, withdraw
 
 ITEMS = 500
 HANDLE_MS = 10_000
@@ -25,7 +26,7 @@ def add_withdrawals(speaker, tapes, count, every_ms):
         alter table withdrawal disable trigger user;
         insert into withdrawal (id, tape_id, speaker_id, start_ms, end_ms)
         select (select count(*) from withdrawal) + row_number() over (order by md5(n || ' ' || tape)),
-          tape, {speaker}, n * {every_ms}, n * {every_ms} + 1
+          tape, {speaker.id}, n * {every_ms}, n * {every_ms} + 1
         from unnest(array{tapes}) tape, generate_series(1, {count}) n;
         alter table withdrawal enable trigger user""")
 
@@ -33,17 +34,20 @@ def add_withdrawals(speaker, tapes, count, every_ms):
 def arrangements(tapes):
     """Returns each way to fill a draft, as its clips and how many items narrate the first."""
     each_ms = DAY_MS // ITEMS
+
+    def clip(n, start_ms):
+        return tapes[n % len(tapes)], start_ms, start_ms + each_ms
+
     return {
-        "in a row": ([(tapes[n % len(tapes)], n // len(tapes) * each_ms, each_ms) for n in range(ITEMS)], 0),
-        "overlapping": ([(tapes[n % len(tapes)], n, each_ms) for n in range(ITEMS)], 0),
-        "repeated": ([(tapes[0], 0, each_ms)] * ITEMS, 0),
+        "in a row": ([clip(n, n // len(tapes) * each_ms) for n in range(ITEMS)], 0),
+        "overlapping": ([clip(n, n) for n in range(ITEMS)], 0),
+        "repeated": ([clip(0, 0)] * ITEMS, 0),
         "narrated": ([(tapes[0], 0, DAY_MS - ITEMS)], ITEMS - 1),
     }
 
 
-def played_ms(start_ms, length_ms, holes):
+def played_ms(start_ms, end_ms, holes):
     """Adds up the stretches of a second or more between these sorted, withdrawn milliseconds."""
-    end_ms = start_ms + length_ms
     edges = [start_ms - 1] + holes[bisect_left(holes, start_ms):bisect_left(holes, end_ms)] + [end_ms]
     return sum(gap for gap in (b - a - 1 for a, b in zip(edges, edges[1:])) if gap >= 1000)
 
@@ -69,32 +73,27 @@ def cuts_of(shown, holes_on):
 
 
 @cache
-def log_clip(tape, start_ms, length_ms):
-    return call(f"/tapes/{tape}/clips", {"span": span(start_ms, length_ms)})["id"]
+def log_clip_once(tape, start_ms, end_ms):
+    return log_clip(tape, span(start_ms, end_ms))
 
 
-def add_draft(episode, clips, narrated):
-    ids = [log_clip(*clip) for clip in clips]
+def air_arrangement(episode, clips, narrated):
+    ids = [log_clip_once(*clip) for clip in clips]
     narration = {"type": "narration", "script": "She said", "length_ms": 1, "about_clip_id": ids[0]}
-    items = [{"type": "clip", "clip_id": id} for id in ids] + [narration] * narrated
-    draft = call(f"/episodes/{episode}/drafts", {"items": items})["id"]
-    air(draft)
-    return draft
+    return add_aired_draft(episode, ids, [narration] * narrated)
 
 
 def check_spread(name, tape_count, count, every_ms):
-    speaker = call("/accounts", {"name": "Ann", "role": "speaker"})["id"]
-    token = call(f"/accounts/{speaker}/token", {})["token"]
-    episode = call("/episodes", {"title": name})["id"]
-    tapes = [call("/tapes", {"title": name, "length_ms": DAY_MS})["id"] for _ in range(tape_count)]
-    drafts = {how: (add_draft(episode, *plan), *plan) for how, plan in arrangements(tapes).items()}
+    speaker, episode = add_speaker(), add_episode()
+    tapes = [add_tape() for _ in range(tape_count)]
+    drafts = {how: (air_arrangement(episode, *plan), *plan) for how, plan in arrangements(tapes).items()}
 
     # The last withdrawal is a real one, of a millisecond that every draft still plays.
     last_ms = 101_500
-    line = {"speaker_id": speaker, "span": span(last_ms, 1), "words": "No"}
-    assert "status" not in call(f"/tapes/{tapes[0]}/lines", {"lines": [line]})
+    passage = span(last_ms, last_ms + 1)
+    log_lines(tapes[0], [said(speaker, passage)])
     add_withdrawals(speaker, tapes, count, every_ms)
-    last = call("/my/withdrawals", {"tape_id": tapes[0], "span": line["span"]}, token)["id"]
+    last = withdraw(speaker, tapes[0], passage)["id"]
 
     holes = [n * every_ms for n in range(1, count + 1)]
     with_last = sorted(holes + [last_ms])
@@ -104,8 +103,8 @@ def check_spread(name, tape_count, count, every_ms):
 
     lengths = []
     for how, (draft, clips, narrated) in reversed(drafts.items()):
-        before_ms = narrated + sum(played_ms(start, length, holes) for _, start, length in clips)
-        after_ms = narrated + sum(played_ms(start, length, holes_on(tape)) for tape, start, length in clips)
+        before_ms = narrated + sum(played_ms(start, end, holes) for _, start, end in clips)
+        after_ms = narrated + sum(played_ms(start, end, holes_on(tape)) for tape, start, end in clips)
         shown = timed(f"{name}: show {how}", lambda: call(f"/drafts/{draft}"))
         assert shown["running_ms"] == after_ms
         cut_list = timed(f"{name}: cut {how}", lambda: call(f"/drafts/{draft}/cuts?handle_ms={HANDLE_MS}"))

@@ -7,7 +7,7 @@ import shutil
 import subprocess
 from pathlib import Path
 
-from studio import ADMIN, PORTS, run
+from server import ADMIN, PORTS, run
 
 
 def scene():

@@ -1,6 +1,7 @@
 #!/usr/bin/env python3
 """Checks that every page of every report is prompt, wherever its drafts are in a large archive."""
-from studio import DAY_MS, call, prompt_pages, psql, run, span
+from server import call, prompt_pages, psql, run
+from studio import add_speaker, add_tape, end_to_end, in_turn, log_clips, retract, spaced
 
 DRAFTS, TAPES = 4000, 1500
 
@@ -30,11 +31,8 @@ def add_archive():
 
 def add_much_used_tape(speaker, clip_count, drafts):
     """Each clip lasts 20 s, and begins with a passage of 4 s."""
-    tape = call("/tapes", {"title": "Much used", "length_ms": DAY_MS})["id"]
-    starts = [n * 20_000 for n in range(clip_count)]
-    lines = [{"speaker_id": speaker, "span": span(ms, 4000), "words": "Well"} for ms in starts]
-    assert "status" not in call(f"/tapes/{tape}/lines", {"lines": lines})
-    clips = [call(f"/tapes/{tape}/clips", {"span": span(ms, 20_000)})["id"] for ms in starts]
+    tape = add_tape(in_turn([speaker], spaced(clip_count, every_ms=20_000, length_ms=4000)))
+    clips = log_clips(tape, end_to_end(clip_count, length_ms=20_000))
     psql(f"""
         insert into draft_item (draft_id, position, clip_id)
         select id, n, (array{clips})[1 + (id + n) % {clip_count}]
@@ -58,14 +56,13 @@ def check_reports(path, drafts, lost_ms):
 
 
 def scene():
-    speaker = call("/accounts", {"name": "Ann", "role": "speaker"})["id"]
-    token = call(f"/accounts/{speaker}/token", {})["token"]
+    speaker = add_speaker()
     add_archive()
 
     expected = []
     for clip_count, drafts in MUCH_USED.values():
         tape = add_much_used_tape(speaker, clip_count, drafts)
-        retraction = call("/my/retractions", {"tape_id": tape, "span": span(0, DAY_MS)}, token)["id"]
+        retraction = retract(speaker, tape)["id"]
         last_passage = call("/withdrawals")["items"][0]["id"]
         expected.append((f"/retractions/{retraction}", drafts, 500 * 4000))
         expected.append((f"/withdrawals/{last_passage}", drafts, 500 * 4000 // clip_count))

@@ -1,85 +1,91 @@
-"""Helpers for the scripts, which run the built server beside an empty database."""
-import json
-import os
-import subprocess
-import time
-import urllib.error
-import urllib.request
+"""Builds a production through the API, for all of the scripts. Any refusal fails the script."""
+from typing import NamedTuple
 
-ADMIN = "the-token-of-the-first-producer"
-PORTS = [int(os.environ["PORT"]), int(os.environ["PORT"]) + 1]
+from server import ADMIN, call
+
 DAY_MS = 86_400_000
+BATCH_LINES = 1000
 
 
-def call(path, body=None, token=ADMIN, copy=0):
-    request = urllib.request.Request(
-        f"http://127.0.0.1:{PORTS[copy]}{path}",
-        data=None if body is None else json.dumps(body).encode(),
-        headers={"authorization": f"Bearer {token}", "content-type": "application/json"},
-    )
-    try:
-        with urllib.request.urlopen(request, timeout=60) as reply:
-            return json.loads(reply.read())
-    except urllib.error.HTTPError as refusal:
-        return {"status": refusal.code, **json.loads(refusal.read())}
+class Speaker(NamedTuple):
+    id: int
+    token: str
 
 
-def psql(statements):
-    subprocess.run(["psql", os.environ["DATABASE_URL"], "-q", "-v", "ON_ERROR_STOP=1", "-c", statements], check=True)
+def post(path, body, token=ADMIN, copy=0):
+    reply = call(path, body, token, copy)
+    assert "status" not in reply, (path, reply)
+    return reply
 
 
-def timed(name, work):
-    began = time.monotonic()
-    result = work()
-    print(f"{name}: {time.monotonic() - began:.2f} s", flush=True)
-    assert "status" not in result, result
-    return result
+def span(start_ms, end_ms):
+    return {"start_ms": start_ms, "end_ms": end_ms}
 
 
-def prompt_pages(path, limit, after=""):
-    """Yields a list's pages from this cursor on. Each has to come within 2 s."""
-    while after is not None:
-        began = time.monotonic()
-        page = call(f"{path}?limit={limit}&after={after}")
-        took = time.monotonic() - began
-        assert took <= 2, f"a page of {path}?limit={limit} took {took:.1f} s"
-        assert "status" not in page, page
-        yield page
-        after = page.get("next")
+def spaced(count, *, every_ms, length_ms):
+    """Returns spans that begin at even intervals from the start of a tape."""
+    return [span(n * every_ms, n * every_ms + length_ms) for n in range(count)]
 
 
-def wait_until_up(copy):
-    for _ in range(300):
-        try:
-            if "items" in call("/tapes", copy=copy):
-                return
-        except OSError:
-            pass
-        time.sleep(0.1)
-    raise SystemExit("the server didn't start")
+def end_to_end(count, *, length_ms):
+    return spaced(count, every_ms=length_ms, length_ms=length_ms)
 
 
-def span(start_ms, length_ms):
-    return {"start_ms": start_ms, "end_ms": start_ms + length_ms}
+def add_speaker():
+    id = post("/accounts", {"name": "Someone", "role": "speaker"})["id"]
+    return Speaker(id, post(f"/accounts/{id}/token", {})["token"])
 
 
-def air(draft):
-    """Records a broadcast that was exported before any withdrawal."""
-    times = {"exported_at": "2020-05-01T09:00:00Z", "aired_at": "2020-05-04T18:00:00Z"}
-    assert "id" in call(f"/drafts/{draft}/airings", times)
+def said(speaker, times, words="word " * 10):
+    return {"speaker_id": speaker.id, "span": times, "words": words}
 
 
-def run(scene, copies=1):
-    servers = [
-        subprocess.Popen([os.environ["PROGRAM"]], env={**os.environ, "PORT": str(port), "ADMIN_TOKEN": ADMIN})
-        for port in PORTS[:copies]
-    ]
-    try:
-        for copy in range(copies):
-            wait_until_up(copy)
-        scene()
-    finally:
-        for server in servers:
-            server.terminate()
-        for server in servers:
-            server.wait()
+def in_turn(speakers, spans):
+    """Returns a line for each span, which the speakers take in turn."""
+    return [said(speakers[n % len(speakers)], times) for n, times in enumerate(spans)]
+
+
+def add_tape(lines=(), length_ms=DAY_MS):
+    """Also logs these lines on it, in full batches."""
+    tape = post("/tapes", {"title": "An interview", "length_ms": length_ms})["id"]
+    for first in range(0, len(lines), BATCH_LINES):
+        batch = lines[first:first + BATCH_LINES]
+        assert log_lines(tape, batch) == {"lines_on_tape": first + len(batch)}
+    return tape
+
+
+def log_lines(tape, batch):
+    return post(f"/tapes/{tape}/lines", {"lines": batch})
+
+
+def log_clip(tape, times):
+    return post(f"/tapes/{tape}/clips", {"span": times})["id"]
+
+
+def log_clips(tape, spans):
+    return [log_clip(tape, times) for times in spans]
+
+
+def add_episode():
+    return post("/episodes", {"title": "An episode"})["id"]
+
+
+def add_draft(episode, clips, narration=()):
+    """It plays these clips, and then has any items of narration."""
+    items = [{"type": "clip", "clip_id": clip} for clip in clips] + list(narration)
+    return post(f"/episodes/{episode}/drafts", {"items": items})["id"]
+
+
+def add_aired_draft(episode, clips, narration=()):
+    """Its broadcast was exported before any withdrawal."""
+    draft = add_draft(episode, clips, narration)
+    post(f"/drafts/{draft}/airings", {"exported_at": "2020-05-01T09:00:00Z", "aired_at": "2020-05-04T18:00:00Z"})
+    return draft
+
+
+def withdraw(speaker, tape, passage, copy=0):
+    return post("/my/withdrawals", {"tape_id": tape, "span": passage}, speaker.token, copy)
+
+
+def retract(speaker, tape, stretch=span(0, DAY_MS)):
+    return post("/my/retractions", {"tape_id": tape, "span": stretch}, speaker.token)
