@@ -8,16 +8,17 @@ A speaker can also retract a whole interview or a topic, which withdraws all tha
 
 ## Running it
 
-    stet build                                  # writes tmp/main
-    export ADMIN_TOKEN=$(openssl rand -hex 16)  # the first producer's token
-    DATABASE_URL=postgres://... tmp/main        # Postgres 14 or later; it makes its own tables
-
-It listens on 127.0.0.1:8080, unless HOST or PORT says otherwise. To try it on a development
-database, run `kit/bin/with-database tmp/main`. Then, on a new database, with curl and jq:
+You need Stet, Postgres 14 or later, curl, jq and openssl. Run `stet build`, which writes tmp/main,
+and then paste this into sh or bash in the project's folder. It starts the server in the background
+on a throwaway database, so leave DATABASE_URL unset.
 
 ```sh
-as() { token=$1 path=$2; shift 2; curl -sS -H "Authorization: Bearer $token" "127.0.0.1:8080$path" "$@"; echo; }
+export ADMIN_TOKEN=$(openssl rand -hex 16)  # This is the first producer's token.
+DATA=$(mktemp -d) kit/bin/with-database tmp/main > server.log 2>&1 &
+curl -s -o /dev/null --retry 60 --retry-delay 1 --retry-connrefused 127.0.0.1:8080/healthz
+as() { token=$1 route=$2; shift 2; curl -sS -H "Authorization: Bearer $token" "127.0.0.1:8080$route" "$@"; echo; }
 
+# The producer logs an interview with Ann, arranges a draft and records its broadcast.
 as $ADMIN_TOKEN /accounts --json '{"name": "Ann", "role": "speaker"}'
 ANN=$(as $ADMIN_TOKEN /accounts/2/token -X POST | jq -r .token)
 as $ADMIN_TOKEN /tapes --json '{"title": "At the mill", "length_ms": 60000}'
@@ -33,12 +34,19 @@ as $ADMIN_TOKEN /episodes/1/drafts --json '{"items": [
 as $ADMIN_TOKEN /drafts/1/airings --json '{
   "exported_at": "2026-12-01T09:00:00Z", "aired_at": "2026-12-04T18:00:00Z"}'
 
+# Ann takes back what she said.
 as $ANN /my/withdrawals --json '{"tape_id": 1, "span": {"start_ms": 10000, "end_ms": 14000}}'
 as $ANN /my/lines                       # Her words are null.
 as $ADMIN_TOKEN /drafts/1               # Clip 1 is in two pieces, and clip 2 has none.
 as $ADMIN_TOKEN /withdrawals/1/drafts   # It went from 36500 ms to 28000, and item 1 is orphaned.
 as $ADMIN_TOKEN /withdrawals/1/airings  # The passage was broadcast.
+
+kill $!  # This stops the server.
 ```
+
+To keep your data, run tmp/main with DATABASE_URL set to a Postgres URL, and ADMIN_TOKEN to a secret
+of at least 16 bytes. It makes its own tables, and listens on 127.0.0.1:8080 unless HOST or PORT says
+otherwise.
 
 ## Routes
 

@@ -1,5 +1,5 @@
 #!/usr/bin/env python3
-"""Runs README.md's example against the built server, and checks what its comments say."""
+"""Runs README.md's example, which starts the built server itself, and checks what its comments say."""
 import json
 import os
 import re
@@ -7,16 +7,23 @@ import shutil
 import subprocess
 from pathlib import Path
 
-from server import ADMIN, PORTS, run
+PROJECT = Path(__file__).resolve().parent.parent
 
 
-def scene():
-    readme = (Path(__file__).parent.parent / "README.md").read_text()
-    [example] = re.findall(r"```sh\n(.*?)```", readme, re.DOTALL)
-    printed = subprocess.run(
-        ["sh", "-ec", example.replace(":8080", f":{PORTS[0]}")],
-        env={**os.environ, "ADMIN_TOKEN": ADMIN}, stdout=subprocess.PIPE, text=True, check=True).stdout
-    replies = [json.loads(line) for line in printed.splitlines() if line]
+def run_example():
+    """Returns the replies. A script starts in an empty folder, which stands in for the project's."""
+    Path("kit").symlink_to(PROJECT / "kit")
+    Path("tmp").mkdir(exist_ok=True)
+    Path("tmp/main").symlink_to(os.environ["PROGRAM"])
+
+    [example] = re.findall(r"```sh\n(.*?)```", (PROJECT / "README.md").read_text(), re.DOTALL)
+    always_stop_server = "trap 'kill $! 2>/dev/null || true; wait' EXIT\n"
+    commands = always_stop_server + example.replace(":8080", f":{os.environ['PORT']}")
+    printed = subprocess.run(["sh", "-ec", commands], stdout=subprocess.PIPE, text=True, check=True).stdout
+    return [json.loads(line) for line in printed.splitlines() if line]
+
+
+def check(replies):
     assert [reply for reply in replies if "error" in reply] == [], replies
 
     [line], [first, _, second], [shortened], [aired] = (reply["items"] for reply in replies[-4:])
@@ -27,7 +34,7 @@ def scene():
     assert aired["clip_ids"] == [1, 2]
 
 
-if shutil.which("curl") and shutil.which("jq"):
-    run(scene)
+if all(shutil.which(tool) for tool in ["curl", "jq", "openssl"]):
+    check(run_example())
 else:
-    Path(os.environ["SKIP_FILE"]).write_text("The example needs curl and jq.")
+    Path(os.environ["SKIP_FILE"]).write_text("The example needs curl, jq and openssl.")
