@@ -1,10 +1,18 @@
 # Interview Tape Permissions
 
-An HTTP service on Postgres for a radio producer who promises interviewees that they can take back
-what they said. She logs tapes, timed lines and clips, and arranges the clips into drafts. No audio
-is stored. When a speaker withdraws a passage, its words are erased, every clip and draft is cut
-around it, and the editor can see the new running times, orphaned narration and aired episodes.
-A speaker can also retract a whole interview or a topic, which withdraws all that they said in it.
+This is an HTTP service, on Postgres, for a radio producer who promises interviewees that they can
+take back what they said. She logs tapes, timed lines and clips, and arranges the clips with her
+narration into drafts of an episode. No audio is stored. When a speaker takes something back, the
+service erases its words and cuts every clip and draft around it. Any fragment that's left with under
+a second is dropped. The editor then sees the new running times, and which broadcasts had those words.
+
+- A **passage** is a part of a tape that's one speaker's own. It begins and ends in their lines. It
+  may have their pauses of up to 10 s, and anyone who talks over them, but nothing that someone else
+  says alone. A speaker *withdraws* a passage.
+- A **stretch** is any part of a tape, whoever speaks in it, such as a topic or a whole interview. A
+  speaker *retracts* a stretch, which withdraws each of their passages in it.
+- A **piece** is an unbroken part of a clip that still plays once the withdrawn passages are cut out.
+- Narration may be about one of its draft's clips. It's **orphaned** when that clip has no piece left.
 
 ## Running it
 
@@ -51,8 +59,8 @@ otherwise.
 ## Routes
 
 An account is a `speaker`, an `editor` or a `producer`. Anyone who's signed in has the `/my` routes,
-editors can read the rest, and producers can also change it. A `span` is `{start_ms, end_ms}` on a
-tape, and doesn't include its end.
+editors can read the rest, and producers can also change it. An airing is the record of a
+broadcast. A `span` is `{start_ms, end_ms}` on a tape, and doesn't include its end.
 
 | Route | What it's for |
 |-|-|
@@ -79,16 +87,34 @@ tape, and doesn't include its end.
 | `GET /retractions/:id/drafts`, `GET /retractions/:id/airings` | The same two reports, with all of a retraction's passages as one withdrawal |
 | `GET /healthz` | Whether the server is up. It needs no token |
 
-A retraction's span may include other people's lines, and run past the tape's end, so 0 to 86400000
-takes a whole interview. It's divided into the speaker's own passages, and each becomes a withdrawal
-with a `retraction_id`. The reply is `{id, tape_id, speaker_id, span, withdrawn_at, passage_count}`.
-A line of theirs that's logged there later is stored without its words, and withdrawn with its
-batch, even if it overlaps what they've already withdrawn. That withdrawal has no `retraction_id`,
-and is only in its own reports. It takes their pauses of up to 10 s for good, so log everyone who
-speaks there in the same batch.
+A list has `items`, and `next` if there are more, and takes `?limit=` and `?after=NEXT`. A failure has
+an `error`, and often a `code`. A write may be retried safely under an `Idempotency-Key` header.
 
-Withdrawing and retracting can't be undone, so those two routes and the preview refuse any query
+### Taking words back, as a speaker
+
+**Withdrawing and retracting can't be undone.** So those two routes and the preview refuse any query
 parameter, such as `?preview=true`, with 400. Other routes ignore a parameter that they don't know.
+
+A withdrawal is refused unless all of its span is one passage of yours. A retraction's span may
+include other people's lines, and run past the tape's end, so 0 to 86400000 takes a whole interview.
+Each of your passages in it becomes a withdrawal with a `retraction_id`. The reply is
+`{id, tape_id, speaker_id, span, withdrawn_at, passage_count}`.
+
+### Logging lines, as a producer
+
+**Give each batch of lines an idempotency key of its own.** A different batch under a key that you've
+used gets 409 `already_done`, and isn't saved, even if it's for another tape.
+
+To correct a line, delete it and log it again. **A withdrawn line that's logged again at another time
+comes back.** A withdrawal stays where it is on the tape, so outside what its speaker has withdrawn or
+retracted, the line has its words and plays. Nothing warns you of that.
+
+A line that's logged in a stretch that its speaker has retracted is stored without its words, and
+withdrawn with its batch, even if it overlaps what they've already withdrawn. That withdrawal has no
+`retraction_id`, and is only in its own reports. It takes their pauses of up to 10 s for good, so
+**log everyone who speaks there in the same batch.**
+
+### Mixing and airing a draft, as a producer
 
 A cut list is `{draft_id, exported_at, running_ms, cuts}`, unpaged. Each piece has a cut, in playing
 order, which is `{item, clip_id, tape_id, at_ms, span, pull}`. `item` is its clip's position in the
@@ -96,36 +122,40 @@ draft, `at_ms` is when it begins in the episode, and `span` is the piece. `pull`
 the piece, with a handle at each end to fade over. `handle_ms` is from 0 to 10000, and 2000 if it's
 left out. A handle is only shorter where it meets its tape's start or end, or a withdrawn passage.
 Pulls may overlap, and reach outside their clips. A cut list isn't stored, and reports don't count
-handles, so ask for a new one after any withdrawal from the draft's tapes.
+handles, so **ask for a new one after any withdrawal from the draft's tapes.**
 
 A cut list's `exported_at` is when it was read, by the same clock as `withdrawn_at`. **Give that time
 as the `exported_at` of any airing that's mixed from the list,** or the earliest if you used several.
 A later time, such as when you exported the mix, can hide the broadcast from the report of a passage
 that was withdrawn in between. The service can't know which list you used.
 
+### Reading reports, as an editor
+
+Each withdrawal and each retraction has a report of drafts and a report of airings. Narration is
+named by its position in the draft's `items`, from 0.
+
 A broadcast is also reported for the withdrawals of the minute before its `exported_at`, which may
-not have been saved yet. An airing that was recorded before `exported_at` was required shows none.
+not have been saved yet. An airing that was recorded before `exported_at` was required has no such
+time. It's reported for the withdrawals that it was then taken to have missed, by its `aired_at`.
 
-To shut an account, give it a new token and pass that to nobody. That doesn't end ADMIN_TOKEN, which
-signs in as account 1 until the operator changes it. Nor does changing ADMIN_TOKEN end a token that
-was handed out for account 1.
+### Shutting an account
 
-Narration is named by its position in the draft's `items`, from 0. A list has `items`, and `next` if
-there are more, and takes `?limit=` and `?after=NEXT`. A failure has an `error`, and often a `code`.
-A write may be retried safely under an `Idempotency-Key` header. Give each batch of lines a key of
-its own, since a different batch under a used key also gets `already_done`, and isn't saved.
+To shut an account, give it a new token and pass that to nobody. **That doesn't end ADMIN_TOKEN,**
+which signs in as account 1 until the operator changes it. Nor does changing ADMIN_TOKEN end a token
+that was handed out for account 1.
 
 ## How sure it is
 
 Clips and drafts are stored as they were logged, and are cut each time that they're read. So there's
-no copy that a withdrawal could miss.
+no copy that a withdrawal could miss. `stet prove` checks the proofs, and `stet test --scripts` runs
+the tests.
 
-**Where the proofs stop.** They cover calls that return, and take the rows that the database gives
+**The proofs have limits.** They cover calls that return, and take the rows that the database gives
 as true. They don't see what a SQL statement reads or writes, whose token a request has, a request
 that's refused for its query or its body, or how a reply becomes JSON. What someone "says" below
 means their lines that are logged at the time, so speech that isn't logged yet counts as silence.
 
-**Proved,** of the functions that cut, for any clips and withdrawals that they're given:
+**Cutting is proved** to keep these rules, for any clips and withdrawals that it's given:
 - No piece of a clip or a draft has a millisecond of a withdrawn passage, or lasts under a second.
 - Any unbroken second of a clip that nobody withdrew is kept, and undivided.
 - A draft's items keep their order, and so do a clip's pieces.
@@ -133,12 +163,12 @@ means their lines that are logged at the time, so speech that isn't logged yet c
 - Narration keeps its `about_clip_id`. It's `orphaned` if no usable piece of that clip is left,
   `intact` if none of it was withdrawn, and otherwise `clip_shortened`.
 
-**Proved,** of the routes that show clips, and of `GET /drafts/:id`:
+**The routes that show clips or a draft are proved** to keep these:
 - They look up the withdrawals from every tape in the reply, and no piece overlaps one of those.
   Lists of drafts and reports read a draft with the same function, so they also look up all its tapes.
 - The draft's length is the sum of what's in the reply.
 
-**Proved,** of a cut list, given the draft's items as they were loaded:
+**A cut list is proved** to keep these, given the draft's items as they were loaded:
 - It has one cut for each piece that the draft plays, in order, and no other. `running_ms` and each
   `at_ms` are the draft's own, whatever `handle_ms` is.
 - No pull has a millisecond of a withdrawn passage.
@@ -146,18 +176,18 @@ means their lines that are logged at the time, so speech that isn't logged yet c
   That a piece is itself on its tape is checked when its clip is logged, and again on every call.
 - Neither handle could be longer without breaking one of those rules.
 
-**Proved,** of a draft's entry in the report of a withdrawal or a retraction, given which withdrawals
-came earlier:
+**A draft's entry in a report is proved** to keep these, given which withdrawals came earlier:
 - If the draft's length changed, an entry is worked out, with the lengths before and after.
 - It names just the clips that lost something.
 - It names as orphaned just the narration that was newly orphaned, and for review, just the narration
   whose clip was shortened. A draft is refused if its narration is about a clip that it lacks.
 
-**Proved,** of a broadcast's entry in a report, given which withdrawals came before its export:
+**A broadcast's entry in a report is proved** to keep these, given which withdrawals came before its
+export:
 - It names just the clips that played some of a passage.
 - Counting a doubtful withdrawal as later than the export never leaves a clip out.
 
-**Proved,** of withdrawing:
+**Withdrawing is proved** to keep these:
 - A passage is a speaker's own exactly when it begins and ends in their lines, has no millisecond
   that someone else says alone, and has no gap of over 10 s between their lines.
 - Only a speaker's own passages are sent to be saved, whether by a withdrawal, a retraction or a line
@@ -165,7 +195,7 @@ came earlier:
 - A speaker's own passage is always sent to be saved, unless they've withdrawn it already, they've
   made 1,000 withdrawals from that tape or the database fails. That limit never stops a whole line.
 
-**Proved,** of retracting:
+**Retracting is proved** to keep these:
 - A stretch with a line of the speaker's is always sent to be saved, unless it's inside an earlier
   retraction of theirs, they've made 100 on that tape or the database fails.
 - Every millisecond that they say in the stretch is in a passage that's sent with it, or in an
@@ -177,11 +207,12 @@ came earlier:
   retractions, and have all that their speakers say there and haven't yet withdrawn. Finding the
   retractions, taking the oldest first and then saving the passages are only tested.
 
-**Checked by the database,** at every commit: no withdrawal or retraction is ever changed or
+**The database checks** at every commit that no withdrawal or retraction is ever changed or
 deleted, and none of a speaker's lines has words if it overlaps a passage that they've withdrawn or
-a stretch that they've retracted. No airing's `exported_at` is later than its `aired_at`.
+a stretch that they've retracted. No airing's `exported_at` is later than its `aired_at`. That is a
+constraint of its table, and src/rules_in_force.stet has the other rules.
 
-**Only tested:**
+**The rest is only tested:**
 - The SQL, the JSON, and the lengths in a list of drafts.
 - That a route cuts the right clip or draft, with all of its items and in their order. The claims
   about routes, even for a cut list, would also hold if some items were never loaded.
@@ -212,18 +243,20 @@ test/full_retractions.py retracts tapes of 20,000 lines. test/report_pages.py ti
 reports in an archive of 4,000 drafts, which it adds with psql. slow/large_archive.py builds such an
 archive through the API, and is run by hand. test/readme_example.py runs the example above.
 
-**Size.** Reading a draft reads every withdrawal from its tapes. With 500,000 of those (500 tapes of
-1,000 each), that took 0.7 s by hand, and a page of 20 such drafts took 14 s. A request has 30 s, so
-ask for a smaller page if one fails. A report also reads each earlier draft or airing that had
-already lost the passage, however small the page. A draft whose tapes have 1,000,000 withdrawals
-could still be read, but a report of drafts that had it got 507 for its memory. With 1,500,000, so did
-the draft.
+## Size
 
-Each page of a report looks up every use of the affected clips, and none of the rest of the archive.
-With 500 drafts of 500 such clips, any page took about 0.1 s.
+A tape lasts up to a day and has up to 20,000 lines, sent up to 1,000 at a time. A draft has up to 500
+items, and lasts up to a day before it's cut. A batch of lines or a draft is up to 2 MB. A line or a
+script has up to 5,000 characters, and a name or a title 200.
 
-The longest cut list has about 86,000 cuts, and took 0.6 s. With 1,000,000 withdrawals it took 1.1 s,
-and with 1,250,000 it got 507, as its draft did.
+Reading a draft reads every withdrawal from its tapes, and a request that runs out of memory gets
+507. With 500,000 of those withdrawals, a draft, its cut list and its reports can all be read. With
+750,000, the draft can still be read, but a report of drafts that has it can get 507. With 1,000,000,
+as when retractions made that many, the draft itself can get 507.
 
-Retracting 10,000 passages took 1.5 s, and 19,999 took 3 s. Other withdrawals wait for that. A batch
-of 1,000 lines with words took 4 s when their speaker already had 18,000 withdrawals from that tape.
+A request has 30 s. A draft with 500,000 withdrawals takes under a second, but a page of 20 such
+drafts can take 14 s, so ask for a smaller page if one fails. A report also reads each earlier draft
+or airing that had already lost the passage, however small the page.
+
+The largest retraction, of about 20,000 passages, takes about 3 s, and other withdrawals wait for it.
+A full batch of lines can take 4 s if their speaker has nearly that many withdrawals from the tape.
