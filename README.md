@@ -259,4 +259,5 @@ drafts can take 14 s, so ask for a smaller page if one fails. A report also read
 or airing that had already lost the passage, however small the page.
 
 The largest retraction, of about 20,000 passages, takes about 3 s, and other withdrawals wait for it.
-A full batch of lines can take 4 s if their speaker has nearly that many withdrawals from the tape.
+Now and then one of those gets 503, and has to be sent again. A full batch of lines can take 4 s if
+their speaker has 18,000 withdrawals from the tape.
