@@ -1,6 +1,6 @@
 import keys
 import tasks
-import server/scenarios { TestClient, anonymous }
+import server/scenarios { anonymous }
 import ./interview { with_one_line }
 import ./replies { SentCutList, cut_list_of, range, reported_airings, reported_drafts }
 import ./studio {

@@ -1,8 +1,7 @@
 import keys
 import server/scenarios
 import ./studio {
-  add_episode, add_tape, arrange, log_clip, narrate, play, post_draft, producer, test_keys,
-  with_server,
+  add_episode, add_tape, log_clip, narrate, play, post_draft, producer, test_keys, with_server,
 }
 
 with scenarios

@@ -12,7 +12,7 @@ import ./ownership { Talk, Turn }
 import ./span_index { SpanIndex }
 import ./spans { Span }
 import ./wire { NoQuery, Paging, TapeSpan }
-import ./withdrawals { Passage }
+import ./withdrawals
 
 pub fn add_routes(edit router: http.Router<Text>) {
   // As with a withdrawal, a retry needs no key, and stored keys would get around the quota.
